@@ -1,0 +1,2 @@
+# timelines
+Draws how several values changed over time, as aligned text traces.
