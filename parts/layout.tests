@@ -1,0 +1,40 @@
+const one_to_one = Scale { columns: 1, time: 1 }
+const page = Page { width: 20, idle_width: 10 }
+
+fn intervals_at(times: [u64]) -> List<Interval> {
+  List.filled_by(times.size, i => {
+    Interval { span: Span { start: times[i], end: times.get(i + 1) }, labels: [] }
+  })
+}
+
+fn add_label(edit intervals: List<Interval>, first: Size, last: Size, room: Size) {
+  for i in first..=last {
+    intervals[i].labels.push(Label { since: first, room, ends: i == last })
+  }
+}
+
+expect lay_out([], one_to_one, page).is_empty()
+
+test "intervals are to scale, unless they're too brief or too long" {
+  panels = lay_out(intervals_at([0, 10, 11, 22]), one_to_one, page)
+  expect panels == [Panel { first: 0, edges: [0, 10, 12, 16, 18] }]
+}
+
+test "a label widens only the last interval that it's in" {
+  var intervals = intervals_at([0, 3, 6, 9])
+  add_label(edit intervals, 0, 1, room: 9)
+  expect lay_out(intervals, one_to_one, page) == [Panel { first: 0, edges: [0, 3, 9, 12, 14] }]
+}
+
+test "a label that crosses into another panel has room in both" {
+  var intervals = intervals_at([0, 4, 7, 17, 19])
+  add_label(edit intervals, 1, 3, room: 15)
+  add_label(edit intervals, 3, 3, room: 4)
+  expect lay_out(intervals, one_to_one, page)
+    == [Panel { first: 0, edges: [0, 4, 7, 19] }, Panel { first: 3, edges: [0, 15, 17] }]
+}
+
+test "an interval that's wider than the page is compressed, whatever counts as idle" {
+  panels = lay_out(intervals_at([0, 20, 41]), one_to_one, Page { width: 20, idle_width: 99 })
+  expect panels == [Panel { first: 0, edges: [0, 20] }, Panel { first: 1, edges: [0, 4, 6] }]
+}

@@ -1,0 +1,47 @@
+// Converts time to columns, and says when an interval isn't drawn at its true size.
+
+pub type Positive = Int where it > 0
+
+// This many columns stand for this much time.
+pub data Scale { columns: Positive, time: Positive }
+
+// How an interval's width compares with what the scale calls for. The time after the last moment is
+// open-ended, so it has no true size.
+pub type Fit = to_scale | widened | compressed | open_ended
+
+// The time from one moment to the next, if there's a next, counted from the picture's first moment.
+pub data Span { start: u64, end: u64? }
+
+// Returns the columns that a span takes when it's to scale. Its two ends are rounded, and not its
+// length, so that errors don't add up along the ruler.
+pub fn Scale.true_width(self, span: Span) -> i128? {
+  claim (result is none) == (span.end is none)
+  claim if result is some(width) and span.end is some(end) {
+    width == exact_column(self, end) - exact_column(self, span.start)
+  }
+
+  @column(try span.end) - @column(span.start)
+}
+
+fn Scale.column(self, elapsed: u64) -> i128 { i128(elapsed) * @columns / @time }
+
+pub fn Scale.fit(self, span: Span, width: Int) -> Fit {
+  claim (result == :open_ended) == (span.end is none)
+  claim if span.end is some(end) {
+    match result {
+      :to_scale => is_within_a_column(self, end - span.start, width)
+      :widened => width * @time > (end - span.start) * @columns
+      :compressed => width * @time < (end - span.start) * @columns
+      :open_ended => false
+    }
+  }
+
+  true_width = @true_width(span) else return :open_ended
+  if width > true_width { :widened } else if width < true_width { :compressed } else { :to_scale }
+}
+
+spec fn exact_column(scale: Scale, elapsed: Int) -> Int { elapsed * scale.columns / scale.time }
+
+spec fn is_within_a_column(scale: Scale, duration: Int, width: Int) -> Bool {
+  (width - 1) * scale.time < duration * scale.columns < (width + 1) * scale.time
+}
