@@ -1,0 +1,70 @@
+// Measures and fits the caller's text, in the columns that a terminal would give it.
+import unicode { display_width }
+
+// Writes out control characters, which could break a line or move the cursor.
+pub fn printable(text: Str) -> Text {
+  var shown = ""
+  for c in text.chars {
+    match c {
+      '\n' => shown.add("\\n")
+      '\r' => shown.add("\\r")
+      '\t' => shown.add("\\t")
+      _ if c.is_unsafe_to_print() => shown.add("\\u\{{Int(c).hex(1)}}")
+      else => shown.push_char(c)
+    }
+  }
+
+  shown
+}
+
+// Splits text into lines of at most `width` columns, at a space where there is one.
+pub fn wrap(text: Str, width: Int) -> List<Text> {
+  require width >= 2
+
+  var lines = List<Text>(), line = Row {}
+  for index, word in text.split(' ').list() {
+    if index > 0 and line.columns + 1 + display_width(word) <= width {
+      line.write(" ")
+    } else if line.columns > 0 {
+      lines.push(replace(edit line, Row {}).text)
+    }
+
+    for piece in pieces(word, width) {
+      if line.columns + display_width(piece) > width { lines.push(replace(edit line, Row {}).text) }
+      line.write(piece)
+    }
+  }
+
+  lines + [line.text]
+}
+
+// Keeps a word whole if it fits, and otherwise each letter with its accents, if that fits.
+fn pieces(word: Str, width: Int) -> List<Text> {
+  if display_width(word) <= width { return [word] }
+  var found = List<Text>()
+  for letter in unicode.graphemes(word) {
+    if display_width(letter) <= width {
+      found.push(letter)
+    } else {
+      for c in letter.chars { found.push("{c}") }
+    }
+  }
+
+  found
+}
+
+// A line that's written from left to right.
+pub type Row { pub readonly text: Text = "", pub readonly columns: Int = 0 }
+
+pub fn Row.new() -> Row { Row {} }
+
+pub fn Row.write(edit self, text: Str) {
+  @text.add(text)
+  @columns += display_width(text)
+}
+
+// Repeats a glyph that's one column wide until `column` is reached, unless it already has been.
+pub fn Row.fill_to(edit self, column: Int, glyph: Str) {
+  for _ in @columns..column { @text.add(glyph) }
+  @columns = max(@columns, column)
+}
