@@ -1,0 +1,18 @@
+// The characters that a picture is made of. Each takes one column.
+
+pub type Charset = unicode | ascii
+
+pub table Glyph | unicode: Str | ascii: Str {
+  blank         | " "          | " "
+  line          | "─"          | "-"
+  tick          | "┬"          | "+"
+  widened       | "·"          | "."
+  gap           | "≈"          | "~"
+}
+
+pub fn Glyph.text(self, charset: Charset) -> Str {
+  match charset {
+    :unicode => @unicode
+    :ascii => @ascii
+  }
+}
