@@ -8,6 +8,17 @@ pub table Glyph | unicode: Str | ascii: Str {
   tick          | "┬"          | "+"
   widened       | "·"          | "."
   gap           | "≈"          | "~"
+  band          | "═"          | "="
+  shade         | "░"          | "?"
+  edge          | "│"          | "|"
+  rise_top      | "┌"          | "+"
+  rise_bottom   | "┘"          | "+"
+  fall_top      | "┐"          | "+"
+  fall_bottom   | "└"          | "+"
+  band_start    | "╞"          | "|"
+  band_change   | "╪"          | "|"
+  band_end      | "╡"          | "|"
+  flicker       | "║"          | "!"
 }
 
 pub fn Glyph.text(self, charset: Charset) -> Str {

@@ -53,6 +53,18 @@ pub fn History.changes_at(self, time: Int) -> [Change] {
   @changes[start..end]
 }
 
+// What a track did at one moment. It passed through the `brief` values without any time going by.
+pub data Step { before: Value, brief: List<Value>, after: Value }
+
+pub fn History.step_at(self, time: Int) -> Step {
+  before = @value_before(time)
+  changes = @changes_at(time)
+  last = changes.last() else return Step { before, brief: [], after: before }
+  Step { before, brief: changes[..changes.size - 1].map(change => change.value), after: last.value }
+}
+
+pub fn Step.is_change(self) -> Bool { @before != @after or not @brief.is_empty() }
+
 // Returns the distinct times at which something changed, in order, along with the `extra` ones.
 pub fn moments(histories: [History], extra: [Int]) -> List<Int> {
   claim every j in 0..result.size {

@@ -1,0 +1,76 @@
+// Draws one track across one panel.
+import unicode
+import ./glyphs { Charset, Glyph }
+import ./history { History, Step }
+import ./ruler { Slot }
+import ./text { Row, printable }
+import ./track { Value }
+
+// Every track has a lower row. One that's ever on or off has an upper row too.
+pub type Tier = upper | lower
+
+// `start` is the picture's first moment.
+pub data Pen { charset: Charset, start: Int }
+
+pub fn has_upper_tier(history: History) -> Bool {
+  history.changes.any(change => change.value is :on | :off)
+}
+
+// A label follows its band's edge, and has a space on each side.
+const label_margin = 3
+
+// Returns the columns that a value's label needs, counted from its edge, if it has a label.
+pub fn Pen.label_room(self, value: Value) -> Size? {
+  unicode.display_width(try @label(value)) + label_margin
+}
+
+fn Pen.label(self, value: Value) -> Text? {
+  :state(label) = value else return none
+  printable(label)
+}
+
+pub fn Pen.draw(self, history: History, slots: [Slot], tier: Tier) -> Text {
+  var row = Row()
+  for index, slot in slots {
+    step = history.step_at(slot.time)
+
+    // The value is written out at the start of a panel, whether or not it has changed.
+    if index == 0 or step.is_change() {
+      if row.columns != slot.start { panic("the layout leaves room for each label") }
+      row.write(opening(step, tier, is_first: slot.time == @start).text(@charset))
+      if tier == :lower and @label(step.after) is some(label) { row.write(" {label} ") }
+    }
+
+    slot.finish(edit row, stroke(step.after, tier), @charset)
+  }
+
+  row.text
+}
+
+// What goes in a moment's own column. The values that a picture opens with have no edge, since
+// nothing says that they began just then.
+fn opening(step: Step, tier: Tier, is_first: Bool) -> Glyph {
+  if not step.brief.is_empty() { return :flicker }
+  if is_first or not step.is_change() { return stroke(step.after, tier) }
+  edge(tier, stroke(step.before, tier), stroke(step.after, tier))
+}
+
+table stroke(value: Value, tier: Tier) -> Glyph {
+  :on       | :upper => :line
+  :off      | :lower => :line
+  :state(_) | :lower => :band
+  :unknown  | _      => :shade
+  _         | _      => :blank
+}
+
+// Joins the strokes on either side of a change.
+table edge(tier: Tier, left: Glyph, right: Glyph) -> Glyph {
+  _      | :band | :band => :band_change
+  _      | :band | _     => :band_end
+  _      | _     | :band => :band_start
+  :upper | :line | _     => :fall_top
+  :upper | _     | :line => :rise_top
+  :lower | :line | _     => :rise_bottom
+  :lower | _     | :line => :fall_bottom
+  _      | _     | _     => :edge
+}
