@@ -2,8 +2,20 @@
 
 pub module
 
+import ./parts/chart
+import ./parts/glyphs
+import ./parts/scale
 import ./parts/track
 
 pub type Value = track.Value
 pub type Change = track.Change
 pub type Track = track.Track
+pub type Options = chart.Options
+pub type Width = chart.Width
+pub type Scale = scale.Scale
+pub type Positive = scale.Positive
+pub type Charset = glyphs.Charset
+
+// Returns the tracks under a time ruler, in as many panels as it takes. Every line ends with a
+// newline. If no track has any record, there's no time to draw, and the text is empty.
+pub fn draw(tracks: [Track], options: Options = Options {}) -> Text { chart.draw(tracks, options) }

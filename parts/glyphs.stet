@@ -1,4 +1,4 @@
-// The characters that a picture is made of. Each takes one column.
+// The characters that a picture is made of. Those that a line is drawn with take one column each.
 
 pub type Charset = unicode | ascii
 
@@ -19,6 +19,7 @@ pub table Glyph | unicode: Str | ascii: Str {
   band_change   | "╪"          | "|"
   band_end      | "╡"          | "|"
   flicker       | "║"          | "!"
+  ellipsis      | "…"          | "..."
 }
 
 pub fn Glyph.text(self, charset: Charset) -> Str {

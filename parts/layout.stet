@@ -45,7 +45,7 @@ fn fill_panel(intervals: [Interval], first: Size, scale: Scale, page: Page) -> P
       if label.ends { needed = max(needed, overhang) }
     }
 
-    width = interval_width(scale.true_width(interval.span), needed, page)
+    width = interval_width(interval.span.true_width(scale), needed, page)
     width_if_last = max(width, needed_if_last)
     if width_if_last > page.width - start { break }
     edges.push(start + width)

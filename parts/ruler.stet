@@ -13,7 +13,7 @@ pub fn slots(panel: Panel, moments: [Int], intervals: [Interval], scale: Scale) 
   List.filled_by(panel.edges.size - 1, n => {
     start = panel.edges[n]
     end = panel.edges[n + 1]
-    fit = scale.fit(intervals[panel.first + n].span, end - start)
+    fit = intervals[panel.first + n].span.fit(scale, end - start)
     Slot { time: moments[panel.first + n], start, end, fit }
   })
 }

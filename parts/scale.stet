@@ -14,29 +14,29 @@ pub data Span { start: u64, end: u64? }
 
 // Returns the columns that a span takes when it's to scale. Its two ends are rounded, and not its
 // length, so that errors don't add up along the ruler.
-pub fn Scale.true_width(self, span: Span) -> i128? {
-  claim (result is none) == (span.end is none)
-  claim if result is some(width) and span.end is some(end) {
-    width == exact_column(self, end) - exact_column(self, span.start)
+pub fn Span.true_width(self, scale: Scale) -> i128? {
+  claim (result is none) == (@end is none)
+  claim if result is some(width) and @end is some(end) {
+    width == exact_column(scale, end) - exact_column(scale, @start)
   }
 
-  @column(try span.end) - @column(span.start)
+  scale.column(try @end) - scale.column(@start)
 }
 
 fn Scale.column(self, elapsed: u64) -> i128 { i128(elapsed) * @columns / @time }
 
-pub fn Scale.fit(self, span: Span, width: Int) -> Fit {
-  claim (result == :open_ended) == (span.end is none)
-  claim if span.end is some(end) {
+pub fn Span.fit(self, scale: Scale, width: Int) -> Fit {
+  claim (result == :open_ended) == (@end is none)
+  claim if @end is some(end) {
     match result {
-      :to_scale => is_within_a_column(self, end - span.start, width)
-      :widened => width * @time > (end - span.start) * @columns
-      :compressed => width * @time < (end - span.start) * @columns
+      :to_scale => is_within_a_column(scale, end - @start, width)
+      :widened => width * scale.time > (end - @start) * scale.columns
+      :compressed => width * scale.time < (end - @start) * scale.columns
       :open_ended => false
     }
   }
 
-  true_width = @true_width(span) else return :open_ended
+  true_width = @true_width(scale) else return :open_ended
   if width > true_width { :widened } else if width < true_width { :compressed } else { :to_scale }
 }
 

@@ -9,8 +9,8 @@ import ./track { Value }
 // Every track has a lower row. One that's ever on or off has an upper row too.
 pub type Tier = upper | lower
 
-// `start` is the picture's first moment.
-pub data Pen { charset: Charset, start: Int }
+// `start` is the picture's first moment, and `width` is the most columns that a trace can take.
+pub data Pen { charset: Charset, start: Int, width: Int }
 
 pub fn has_upper_tier(history: History) -> Bool {
   history.changes.any(change => change.value is :on | :off)
@@ -24,9 +24,10 @@ pub fn Pen.label_room(self, value: Value) -> Size? {
   unicode.display_width(try @label(value)) + label_margin
 }
 
+// A label is shortened only if a whole panel can't hold it.
 fn Pen.label(self, value: Value) -> Text? {
   :state(label) = value else return none
-  printable(label)
+  unicode.truncate(printable(label), @width - label_margin, Glyph.ellipsis.text(@charset))
 }
 
 pub fn Pen.draw(self, history: History, slots: [Slot], tier: Tier) -> Text {

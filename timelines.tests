@@ -1,0 +1,58 @@
+const one_to_one = Scale { columns: 1, time: 1 }
+
+test "tracks are drawn under one ruler" {
+  tracks = [
+    Track("power", [(0, :off), (8, :on), (500, :off), (501, :on)]),
+    Track("door", [(8, :state("open")), (14, :state("shut"))]),
+  ]
+
+  expect draw(tracks, Options { unit: "ms", scale: one_to_one }) == """
+    ms        0       8      14   500 501
+              ┬───────┬······┬──≈─┬···┬
+    power             ┌─────────≈─┐   ┌───
+          off ────────┘         ≈ └───┘
+    door      ░░░░░░░░╞ open ╪ shut ══════
+
+    """
+}
+
+test "each panel begins with the current values" {
+  tracks = [
+    Track("power", [(0, :on)]),
+    Track("door", [(0, :state("shut")), (40, :state("open"))]),
+    Track("step", [(0, :state("one")), (20, :state("two"))]),
+  ]
+
+  expect draw(tracks, Options { width: 40, scale: one_to_one, charset: :ascii }) == """
+    time      0
+              +-------------------
+    power  on --------------------
+
+    door      = shut =============
+    step      = one ==============
+
+    time      20                  40
+              +-------------------+
+    power  on ---------------------------
+
+    door      = shut =============| open
+    step      | two =====================
+
+    """
+}
+
+test "a long name gets a line to itself, and times can be counted from an origin" {
+  tracks = [
+    Track("pool.connections.state", [(1_700_000_000, :state("a")), (1_700_000_009, :unknown)]),
+  ]
+  expect draw(tracks, Options { width: 40, origin: 1_700_000_000, scale: one_to_one }) == """
+    time  0        9
+          ┬────────┬
+    pool.connections.state
+          ═ a ═════╡░
+
+    """
+}
+
+expect draw([]) == ""
+expect draw([Track("silent")]) == ""
