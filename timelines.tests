@@ -54,5 +54,36 @@ test "a long name gets a line to itself, and times can be counted from an origin
     """
 }
 
+test "values that lasted no time are listed under their panel" {
+  tracks = [
+    Track("irq", [(0, :off), (6, :on), (6, :off)]),
+    Track("job", [(0, :state("new")), (0, :state("run")), (6, :unknown), (6, :state("done"))]),
+  ]
+
+  expect draw(tracks, Options { scale: one_to_one }) == """
+    time     0     6
+             ┬─────┬
+    irq            ║
+         off ──────║──────
+    job      ║ run ║ done
+    * job at 0: unknown → new → run
+    * irq at 6: off → on → off
+    * job at 6: run → unknown → done
+
+    """
+}
+
+test "a label that's wider than a panel is shortened, and given in full below" {
+  label = "waiting for the lock on\norders and on customers"
+  expect draw([Track("job", [(0, :state(label))])], Options { width: 40 }) == """
+    time  0
+          ┬
+    job   ═ waiting for the lock on\\norder…
+    * job at 0: waiting for the lock
+    on\\norders and on customers
+
+    """
+}
+
 expect draw([]) == ""
 expect draw([Track("silent")]) == ""

@@ -44,7 +44,9 @@ pub fn draw(tracks: [Track], options: Options) -> Text {
   var picture = ""
   for index, panel in layout.lay_out(intervals, options.scale, page) {
     if index > 0 { picture.add("\n") }
-    chart.draw_panel(ruler.slots(panel, moments, intervals, options.scale), edit picture)
+    slots = ruler.slots(panel, moments, intervals, options.scale)
+    chart.add_panel(edit picture, slots)
+    chart.add_notes(edit picture, slots)
   }
 
   picture
@@ -109,7 +111,7 @@ fn Chart.intervals(self, moments: [Int]) -> List<Interval> {
 
 fn Chart.elapsed(self, time: Int) -> u64 { u64(i128(time) - @pen.start) }
 
-fn Chart.draw_panel(self, slots: [Slot], edit picture: Text) {
+fn Chart.add_panel(self, edit picture: Text, slots: [Slot]) {
   @add_row(edit picture, @options.heading(), "", ruler.draw_times(slots, @options.origin))
   @add_row(edit picture, "", "", ruler.draw_line(slots, @options.charset))
   for lane in @lanes {
@@ -124,6 +126,16 @@ fn Chart.draw_panel(self, slots: [Slot], edit picture: Text) {
     upper = @pen.draw(lane.history, slots, :upper)
     @add_row(edit picture, lane.name, if value == :on { "on " } else { "" }, upper)
     @add_row(edit picture, "", if value == :off { "off " } else { "" }, lower)
+  }
+}
+
+fn Chart.add_notes(self, edit picture: Text, slots: [Slot]) {
+  for slot in slots {
+    for lane in @lanes {
+      note = @pen.note(lane.history, slot) else continue
+      time = ruler.time_label(slot.time, @options.origin)
+      @add_wrapped(edit picture, "* {lane.name} at {time}: {note}")
+    }
   }
 }
 

@@ -20,6 +20,7 @@ pub table Glyph | unicode: Str | ascii: Str {
   band_end      | "╡"          | "|"
   flicker       | "║"          | "!"
   ellipsis      | "…"          | "..."
+  arrow         | "→"          | "->"
 }
 
 pub fn Glyph.text(self, charset: Charset) -> Str {

@@ -32,11 +32,9 @@ fn Pen.label(self, value: Value) -> Text? {
 
 pub fn Pen.draw(self, history: History, slots: [Slot], tier: Tier) -> Text {
   var row = Row()
-  for index, slot in slots {
+  for slot in slots {
     step = history.step_at(slot.time)
-
-    // The value is written out at the start of a panel, whether or not it has changed.
-    if index == 0 or step.is_change() {
+    if writes_value(slot, step) {
       if row.columns != slot.start { panic("the layout leaves room for each label") }
       row.write(opening(step, tier, is_first: slot.time == @start).text(@charset))
       if tier == :lower and @label(step.after) is some(label) { row.write(" {label} ") }
@@ -46,6 +44,31 @@ pub fn Pen.draw(self, history: History, slots: [Slot], tier: Tier) -> Text {
   }
 
   row.text
+}
+
+// Spells out what a slot has no room to show: values that lasted no time, or a shortened label.
+pub fn Pen.note(self, history: History, slot: Slot) -> Text? {
+  step = history.step_at(slot.time)
+  if not step.brief.is_empty() {
+    values = [step.before] + step.brief + [step.after]
+    return values.map(value => describe(value)).join(" {Glyph.arrow.text(@charset)} ")
+  }
+
+  if not writes_value(slot, step) { return none }
+  in_full = describe(step.after)
+  if (try @label(step.after)) != in_full { in_full } else { none }
+}
+
+// A value is written out at the start of a panel, whether or not it has changed.
+fn writes_value(slot: Slot, step: Step) -> Bool { slot.start == 0 or step.is_change() }
+
+fn describe(value: Value) -> Text {
+  match value {
+    :off => "off"
+    :on => "on"
+    :state(label) => printable(label)
+    :unknown => "unknown"
+  }
 }
 
 // What goes in a moment's own column. The values that a picture opens with have no edge, since
