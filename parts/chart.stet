@@ -7,7 +7,8 @@ import ./ruler { Slot }
 import ./scale { Positive, Scale, Span }
 import ./text { printable, wrap }
 import ./trace { Pen, has_upper_tier }
-import ./track { Track, Value }
+import ./track { Track }
+import ./zoom
 
 // In 40 columns, the widest margin still leaves room for the longest time.
 pub type Width = Int where it >= 40
@@ -19,7 +20,8 @@ pub data Options {
   unit: Text = "",
   // This is subtracted from each time that's shown, to keep long timestamps short.
   origin: Int = 0,
-  scale: Scale = Scale { columns: 1, time: 1 },
+  // If this is none, a round scale is chosen that keeps the picture compact and has few breaks.
+  scale: Scale? = none,
   // An interval that would take more columns than this is compressed.
   idle_width: Positive = 24,
   charset: Charset = :unicode,
@@ -40,11 +42,12 @@ pub fn draw(tracks: [Track], options: Options) -> Text {
   chart = Chart(tracks, histories, start, options)
   intervals = chart.intervals(moments)
   page = Page { width: chart.pen.width, idle_width: options.idle_width }
+  scale = options.scale else zoom.best_scale(intervals, page)
 
   var picture = ""
-  for index, panel in layout.lay_out(intervals, options.scale, page) {
+  for index, panel in layout.lay_out(intervals, scale, page) {
     if index > 0 { picture.add("\n") }
-    slots = ruler.slots(panel, moments, intervals, options.scale)
+    slots = ruler.slots(panel, moments, intervals, scale)
     chart.add_panel(edit picture, slots)
     chart.add_notes(edit picture, slots)
   }
