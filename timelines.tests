@@ -13,6 +13,8 @@ test "tracks are drawn under one ruler" {
           off ────────┘         ≈ └───┘
     door      ░░░░░░░░╞ open ╪ shut ══════
 
+    1 column = 1 ms, ··· widened, ≈ compressed, ░ unknown
+
     """
 }
 
@@ -38,6 +40,8 @@ test "each panel begins with the current values" {
     door      = shut =============| open
     step      | two =====================
 
+    1 column = 1
+
     """
 }
 
@@ -50,6 +54,8 @@ test "a long name gets a line to itself, and times can be counted from an origin
           ┬────────┬
     pool.connections.state
           ═ a ═════╡░
+
+    1 column = 1, 0 is 1700000000, ░ unknown
 
     """
 }
@@ -70,6 +76,8 @@ test "values that lasted no time are listed under their panel" {
     * irq at 6: off → on → off
     * job at 6: run → unknown → done
 
+    1 column = 1, ░ unknown
+
     """
 }
 
@@ -81,6 +89,22 @@ test "a label that's wider than a panel is shortened, and given in full below" {
     job   ═ waiting for the lock on\\norder…
     * job at 0: waiting for the lock
     on\\norders and on customers
+
+    """
+}
+
+test "a scale is chosen, and a legend that's too wide gets a line for each entry" {
+  tracks = [Track("led", [(0, :on), (200, :off), (201, :on), (401, :off), (9000, :unknown)])]
+  expect draw(tracks, Options { width: 40, unit: "us", charset: :ascii }) == """
+    us      0   200 201 401   9000
+            +---+...+---+---~-+
+    led  on ----+   +---+   ~ |????
+                +---+   +---~-+????
+
+    1 column = 50 us
+    ... widened
+    ~ compressed
+    ? unknown
 
     """
 }

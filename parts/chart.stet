@@ -3,8 +3,9 @@ import unicode { display_width }
 import ./glyphs { Charset }
 import ./history { History }
 import ./layout { Interval, Label, Page }
+import ./legend { Legend }
 import ./ruler { Slot }
-import ./scale { Positive, Scale, Span }
+import ./scale { Fit, Positive, Scale, Span }
 import ./text { printable, wrap }
 import ./trace { Pen, has_upper_tier }
 import ./track { Track }
@@ -44,14 +45,16 @@ pub fn draw(tracks: [Track], options: Options) -> Text {
   page = Page { width: chart.pen.width, idle_width: options.idle_width }
   scale = options.scale else zoom.best_scale(intervals, page)
 
-  var picture = ""
+  var picture = "", fits = Set<Fit>()
   for index, panel in layout.lay_out(intervals, scale, page) {
     if index > 0 { picture.add("\n") }
     slots = ruler.slots(panel, moments, intervals, scale)
     chart.add_panel(edit picture, slots)
     chart.add_notes(edit picture, slots)
+    for slot in slots { fits.add(slot.fit) }
   }
 
+  chart.add_legend(edit picture, scale, fits)
   picture
 }
 
@@ -140,6 +143,24 @@ fn Chart.add_notes(self, edit picture: Text, slots: [Slot]) {
       @add_wrapped(edit picture, "* {lane.name} at {time}: {note}")
     }
   }
+}
+
+fn Chart.add_legend(self, edit picture: Text, scale: Scale, take fits: Set<Fit>) {
+  has_unknown = @lanes.any(lane => {
+    lane.history.step_at(@pen.start).after == :unknown
+      or lane.history.changes.any(change => change.value == :unknown)
+  })
+
+  unit = printable(@options.unit)
+  legend = Legend { scale, unit, origin: @options.origin, fits, has_unknown }
+  entries = legend.entries(@options.charset)
+  if entries.is_empty() { return }
+  picture.add("\n")
+
+  // The entries share a line if they can, and otherwise each starts its own.
+  together = entries.join(", ")
+  if display_width(together) <= @options.width { return add_line(edit picture, together) }
+  for entry in entries { @add_wrapped(edit picture, entry) }
 }
 
 fn Chart.add_row(self, edit picture: Text, name: Str, level: Str, drawing: Str) {
