@@ -1,0 +1,273 @@
+// Reads a picture as a person would, and compares what it says with what was recorded. It uses
+// nothing of the package's but `draw`.
+import random
+import timelines { Options, Scale, Track, Value, draw }
+import unicode
+
+// Times cluster, so that ties, bursts and long gaps all turn up.
+table Era | start: Int {
+  dawn    | -0x7fff_ffff_ffff_ffff - 1
+  before  | -40
+  zero    | 0
+  soon    | 30
+  later   | 5000
+  dusk    | 0x7fff_ffff_ffff_ffff - 15
+}
+
+table Choice | label: Str {
+  off        | ""
+  on         | ""
+  unknown    | ""
+  short      | "a"
+  plain      | "waiting"
+  wide       | "接続中"
+  long       | "a label so long that it takes up most of a panel, or more"
+}
+
+type TrackNumber = Int where 0 <= it <= 2
+type Offset = Int where 0 <= it <= 15
+type Small = Int where 1 <= it <= 30
+type PageWidth = Int where 40 <= it <= 100
+data Record { track: TrackNumber, era: Era, offset: Offset, choice: Choice }
+
+fn tracks_of(records: [Record]) -> List<Track> {
+  var tracks = List.filled_by(3, n => Track("t{n}"))
+  for record in records {
+    value: Value = match record.choice {
+      :off => :off
+      :on => :on
+      :unknown => :unknown
+      else => :state(record.choice.label)
+    }
+
+    tracks[record.track].record(record.era.start + record.offset, value)
+  }
+
+  tracks
+}
+
+// The model: the value that a track had before a time, and then each new one that it took then.
+fn values_at(track: Track, time: Int) -> List<Value> {
+  var values: List<Value> = [:unknown], latest = Int.min_value()
+  for change in track.changes {
+    if latest <= change.at < time {
+      latest = change.at
+      values = [change.value]
+    }
+  }
+
+  for change in track.changes {
+    if change.at == time and values.last() != change.value { values.push(change.value) }
+  }
+
+  values
+}
+
+fn expected_times(tracks: [Track]) -> List<Int> {
+  recorded = Set.of(tracks.flat_map(track => track.changes.map(c => c.at))).keys().sorted()
+  recorded.filter(time => {
+    time == recorded.first()
+      or time == recorded.last()
+      or tracks.any(track => values_at(track, time).size > 1)
+  })
+}
+
+// A line with one character for each column. The second half of a wide character is a NUL.
+fn cells(line: Str, width: Int) -> List<Char> {
+  var found = List<Char>()
+  for c in line.chars {
+    found.push(c)
+    if unicode.char_width(c) == 2 { found.push('\0') }
+  }
+
+  found.grow_to(width, ' ')
+  found
+}
+
+fn text_of(row: [Char]) -> Text { row.filter(c => c != '\0').map(c => "{c}").join("") }
+
+// `ticks` has the column of each of the `times`. Notes have their spaces and line breaks removed.
+data Panel { times: List<Int>, ticks: List<Int>, rows: List<List<Char>>, notes: Text }
+
+fn read_panel(text: Str, width: Int) -> Panel {
+  (drawing, notes) = text.cut('*')
+  rows = drawing.lines().map(line => cells(line, width))
+  ticks = List.filled_by(width, column => column).filter(column => rows[1][column] == '┬')
+  times = ticks.map(tick => text_of(rows[0][tick..]).cut(' ').0.to_int() else panic("no time"))
+  Panel { times, ticks, rows, notes: squeezed(notes else "") }
+}
+
+fn squeezed(text: Str) -> Text { text.replace(" ", "").replace("\n", "") }
+
+fn name_of(value: Value) -> Text {
+  match value {
+    :state(label) => label
+    :on => "on"
+    :off => "off"
+    :unknown => "unknown"
+  }
+}
+
+fn is_edge(c: Char) -> Bool { "│┌┐└┘╞╪╡║".contains("{c}") }
+
+// Checks one track's rows, of which the last is the lower.
+fn check_trace(panel: Panel, rows: [List<Char>], track: Track, first_time: Int) {
+  lower = rows[rows.size - 1]
+  for n, time in panel.times {
+    tick = panel.ticks[n]
+    values = values_at(track, time)
+    value = values[values.size - 1]
+    has_edge = values.size > (if time == first_time { 2 } else { 1 })
+    for row in rows {
+      expect is_edge(row[tick]) == has_edge
+      expect not row[tick + 1..panel.ticks.get(n + 1) else row.size].any(is_edge)
+    }
+
+    if values.size > 2 {
+      sequence = values.map(name_of).join("→")
+      expect lower[tick] == '║'
+      expect panel.notes.contains(squeezed("{track.name} at {time}: {sequence}"))
+    }
+
+    if value is :state(label) {
+      if n == 0 or has_edge { check_label(panel, lower[tick + 1..], label) }
+    } else {
+      if n == 0 and rows.size == 2 {
+        expect text_of(rows[0][..tick]).ends_with(" on ") == (value == :on)
+        expect text_of(lower[..tick]).ends_with(" off ") == (value == :off)
+      }
+
+      for column in tick + 1..(panel.ticks.get(n + 1) else tick + 2) {
+        seen = text_of(rows.map(row => row[column]))
+        expected = match value {
+          :on => "─ "
+          :off => " ─"
+          else => "░".repeat(rows.size)
+        }
+
+        expect seen == expected or (panel.rows[1][column] == '≈' and seen == "≈".repeat(rows.size))
+      }
+    }
+  }
+}
+
+fn check_label(panel: Panel, rest: [Char], label: Str) {
+  shown = text_of(rest)
+  if shown.starts_with(" {label} ") { return }
+  expect shown.ends_with("… ") and " {label}".starts_with(shown.trim_suffix("… "))
+  expect panel.notes.contains(squeezed(label))
+}
+
+// Reads "3 columns = 10" from the legend.
+fn read_scale(legend: Str) -> Scale {
+  words = legend.replace(",", " ").words().list()
+  Scale {
+    columns: words[0].to_int() else panic("no columns"),
+    time: words[3].to_int() else panic("no time"),
+  }
+}
+
+// Any stretch of unmarked ruler is right to within a column, and each mark tells the truth.
+fn check_ruler(panels: [Panel], times: [Int], scale: Scale) {
+  var index = 0, error: i128 = 0
+  for panel in panels {
+    for n, tick in panel.ticks {
+      line = text_of(panel.rows[1][tick..panel.ticks.get(n + 1) else panel.rows[1].size]).trim_end()
+      if index + 1 == times.size {
+        expect line == "┬"
+        return
+      }
+
+      duration = i128(times[index + 1]) - times[index]
+      excess = i128(line.char_count()) * scale.time - duration * scale.columns
+      if line.contains("≈") {
+        expect excess < 0
+        error = 0
+      } else if line.contains("·") {
+        expect excess > 0
+        error = 0
+      } else {
+        error += excess
+        expect excess.abs() < scale.time and error.abs() < scale.time
+      }
+
+      index += 1
+    }
+  }
+}
+
+fn check_picture(tracks: [Track], options: Options) {
+  picture = draw(tracks, options)
+  expect picture.lines().all(line => unicode.display_width(line) <= options.width)
+  sections = "\n{picture}".split_text("\ntime").list()
+  panels = sections[1..].map(text => read_panel("time{text}", options.width))
+
+  times = expected_times(tracks)
+  expect panels.flat_map(panel => copy panel.times) == times
+  for panel in panels {
+    var row = 2
+    for track in tracks {
+      height = if track.changes.any(change => change.value is :on | :off) { 2 } else { 1 }
+      expect text_of(panel.rows[row]).starts_with(track.name)
+      check_trace(panel, panel.rows[row..row + height], track, times[0])
+      row += height
+    }
+  }
+
+  if times.size > 1 {
+    scale = read_scale(picture.split_text("\n\n").list().last() else "")
+    if options.scale is some(asked) { expect scale == asked }
+    check_ruler(panels, times, scale)
+  }
+}
+
+test "a picture says what was recorded" (
+  records: List<Record>,
+  width: PageWidth,
+  ratio: (Small, Small)?,
+  idle_width: Small,
+) {
+  scale = ratio.map(((columns, time)) => Scale { columns, time })
+  check_picture(tracks_of(records), Options { width, scale, idle_width })
+}
+
+test "so does a long, busy one" (seed: u64, width: PageWidth) {
+  var rng = random.new(seed), records = List<Record>()
+  for _ in 0..80 {
+    era = Era.all[1 + rng.below(4)]
+    choice = Choice.all[rng.below(Choice.all.size)]
+    records.push(Record { track: rng.below(3), era, offset: rng.below(16), choice })
+  }
+
+  check_picture(tracks_of(records), Options { width })
+}
+
+test "any text, times and options give clean lines that fit" (
+  tracks: List<Track>,
+  width: PageWidth,
+  options: Options,
+) {
+  for line in draw(tracks, Options { ..options, width }).lines() {
+    expect unicode.display_width(line) <= width
+    expect not line.char_list().any(c => c.is_unsafe_to_print())
+  }
+}
+
+test "the ASCII picture is the same, character for character" (records: List<Record>) {
+  tracks = tracks_of(records.filter(record => record.choice is not :wide | :long))
+  var expected = draw(tracks, Options { width: 200 })
+  for pair in [
+    "─-", "┬+", "·.", "≈~", "═=", "░?", "│|", "┌+", "┘+", "┐+", "└+", "╞|", "╪|", "╡|", "║!",
+  ] {
+    expected = expected.replace(pair[..pair.size - 1], pair[pair.size - 1..])
+  }
+
+  plain = draw(tracks, Options { width: 200, charset: :ascii })
+  expect plain.is_ascii()
+  expect without_notes(plain) == without_notes(expected)
+}
+
+// A note's arrows are longer in ASCII, so it may wrap differently.
+fn without_notes(picture: Str) -> List<Text> {
+  picture.split_text("\n\n").list().map(part => copy part.cut('*').0)
+}
