@@ -20,8 +20,16 @@ pub data Panel { first: Size, edges: List<Int> }
 pub fn lay_out(intervals: [Interval], scale: Scale, page: Page) -> List<Panel> {
   require labels_can_fit(intervals, page)
 
+  // Each interval is in exactly one panel, and the panels are in order.
+  claim ends_at(result) == intervals.size
+  claim every p, panel in result { panel.first == ends_at(result[..p]) }
+  claim every panel in result { is_in_order(panel, page) and has_room(panel, intervals) }
+  claim terminates
+
   var panels = List<Panel>(), next = 0
   while next < intervals.size {
+    decreases intervals.size - next
+
     panel = fill_panel(intervals, next, scale, page)
     next += panel.edges.size - 1
     panels.push(panel)
@@ -32,14 +40,31 @@ pub fn lay_out(intervals: [Interval], scale: Scale, page: Page) -> List<Panel> {
 
 // Takes as many intervals as fit, starting from `first`.
 fn fill_panel(intervals: [Interval], first: Size, scale: Scale, page: Page) -> Panel {
+  proved require first < intervals.size and labels_can_fit(intervals, page)
+  claim result.first == first and first + result.edges.size - 1 <= intervals.size
+  claim is_in_order(result, page)
+  claim has_room(result, intervals)
+
   var edges: List<Int> = [0], right_edge = 0
   for index in first..intervals.size {
+    invariant edges.size == index - first + 1 and right_edge >= edges[index - first]
+    invariant replaced_labels_fit(intervals, first, edges)
+    invariant index == first or every label in intervals[index - 1].labels {
+      fits(label, first, edges[..index - first], right_edge)
+    }
+
     interval = intervals[index]
     start = edges[index - first]
 
     // A label only widens the last interval that it's in, and so breaks the scale in one place.
     var needed = narrowest, needed_if_last = narrowest
-    for label in interval.labels {
+    for done, label in interval.labels {
+      invariant every seen in interval.labels[..done] {
+        fits(seen, first, edges, start + if seen.ends { needed } else { needed_if_last })
+      }
+
+      invariant needed <= needed_if_last
+
       overhang = label.room - (start - edges[max(label.since - first, 0)])
       needed_if_last = max(needed_if_last, overhang)
       if label.ends { needed = max(needed, overhang) }
@@ -68,4 +93,44 @@ fn labels_can_fit(intervals: [Interval], page: Page) -> Bool {
   every index, interval in intervals {
     interval.labels.all(label => label.since <= index and label.room <= page.width)
   }
+}
+
+// The index of the first interval that comes after these panels.
+spec fn ends_at(panels: [Panel]) -> Int {
+  last = panels.last() else return 0
+  last.first + last.edges.size - 1
+}
+
+// The panel has at least one moment. Each is to the right of the one before, with a column to spare
+// between them, and the last ends inside the page.
+spec fn is_in_order(panel: Panel, page: Page) -> Bool {
+  panel.edges.size >= 2
+    and panel.edges[0] == 0
+    and panel.edges[panel.edges.size - 1] <= page.width
+    and every n in 1..panel.edges.size { panel.edges[n] >= panel.edges[n - 1] + 2 }
+}
+
+// Each label fits before it's replaced, and before the panel ends.
+spec fn has_room(panel: Panel, intervals: [Interval]) -> Bool {
+  count = panel.edges.size - 1
+  count >= 1
+    and panel.first + count <= intervals.size
+    and replaced_labels_fit(intervals, panel.first, panel.edges)
+    and every label in intervals[panel.first + count - 1].labels {
+      fits(label, panel.first, panel.edges[..count], panel.edges[count])
+    }
+}
+
+spec fn replaced_labels_fit(intervals: [Interval], first: Size, edges: [Int]) -> Bool {
+  first + edges.size - 1 <= intervals.size and every n in 1..edges.size {
+    every label in intervals[first + n - 1].labels {
+      if label.ends { fits(label, first, edges[..n], edges[n]) }
+    }
+  }
+}
+
+// The label is written at one of the `starts`, and is over by the column `end`.
+spec fn fits(label: Label, first: Size, starts: [Int], end: Int) -> Bool {
+  written = max(label.since - first, 0)
+  written < starts.size and starts[written] + label.room <= end
 }
