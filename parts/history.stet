@@ -3,7 +3,7 @@ import ./track { Change, Track, Value }
 
 // A track's real changes, oldest first. Before the first of them its value is unknown.
 pub type History { pub readonly changes: List<Change> }
-  claim is_in_order(@changes)
+  claim is_in_order(@changes) and has_no_repeats(@changes)
 
 pub fn History.new(recorded: [Change]) -> History {
   History { changes: without_repeats(recorded.sorted_by(change => change.at)) }
@@ -12,7 +12,7 @@ pub fn History.new(recorded: [Change]) -> History {
 // Drops each record of a value that the track already had, so that polling doesn't hide idle time.
 fn without_repeats(recorded: [Change]) -> List<Change> {
   proved require is_in_order(recorded)
-  claim is_in_order(result)
+  claim is_in_order(result) and has_no_repeats(result)
   claim every i in 0..recorded.size {
     if recorded[i].value != last_value(recorded[..i]) { result.has(recorded[i]) }
   }
@@ -57,6 +57,17 @@ pub fn History.changes_at(self, time: Int) -> [Change] {
 pub data Step { before: Value, brief: List<Value>, after: Value }
 
 pub fn History.step_at(self, time: Int) -> Step {
+  // A change is never mistaken for a steady value, even if it's undone at once.
+  claim result.is_change() == @changes.any(change => change.at == time)
+
+  // The value is that of the last change up to and including this time.
+  claim if @changes.all(change => change.at > time) { result.after == :unknown }
+  claim every i, change in @changes {
+    if change.at <= time and (i + 1 == @changes.size or @changes[i + 1].at > time) {
+      result.after == change.value
+    }
+  }
+
   before = @value_before(time)
   changes = @changes_at(time)
   last = changes.last() else return Step { before, brief: [], after: before }
@@ -95,5 +106,11 @@ pub fn bounds(tracks: [Track]) -> List<Int> {
 spec fn is_in_order(changes: [Change]) -> Bool {
   every j in 0..changes.size {
     every i in 0..j { changes[i].at <= changes[j].at }
+  }
+}
+
+spec fn has_no_repeats(changes: [Change]) -> Bool {
+  every i, change in changes {
+    change.value != if i == 0 { Value.unknown } else { changes[i - 1].value }
   }
 }
