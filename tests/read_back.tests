@@ -271,3 +271,37 @@ test "the ASCII picture is the same, character for character" (records: List<Rec
 fn without_notes(picture: Str) -> List<Text> {
   picture.split_text("\n\n").list().map(part => copy part.cut('*').0)
 }
+
+// Characters whose width depends on their neighbors.
+const joiners: List<Text> = [
+  "\u{200d}",
+  "\u{fe0f}",
+  "\u{fe0e}",
+  "\u{20e3}",
+  "\u{301}",
+  "\u{600}",
+  "\u{903}",
+  "\u{1100}",
+  "\u{1161}",
+  "\u{1f3fd}",
+  "\u{1f1e9}",
+  "\u{1f468}",
+  "\u{2764}",
+  "1",
+  " ",
+]
+
+test "text that joins with its neighbors still fits, and stays in line" (
+  picks: List<u8>,
+  copies: Small,
+) {
+  odd = picks.map(pick => joiners[Int(pick) % joiners.size]).join("").repeat(copies)
+  tracks = [Track(odd, [(0, :state(odd)), (1, :state("end"))])]
+  lines = draw(tracks, Options { width: 40, unit: odd }).lines().map(line => copy line)
+  expect lines.all(line => unicode.display_width(line) <= 40)
+
+  ruler = lines.last_where(line => line.contains("┬")) else panic("no ruler")
+  band = lines.first_where(line => line.contains("╪")) else panic("no change")
+  expect unicode.display_width(band.cut_text("╪").0)
+    == unicode.display_width(ruler.trim_suffix("┬"))
+}
