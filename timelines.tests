@@ -109,5 +109,23 @@ test "a scale is chosen, and a legend that's too wide gets a line for each entry
     """
 }
 
+test "the longest time fits beside the widest margin on the narrowest page" {
+  tracks = [Track("thirteen wide", [(Int.min_value(), :on), (Int.max_value(), :off)])]
+  lines = draw(tracks, Options { width: 40, origin: Int.max_value(), scale: one_to_one })
+    .lines()
+    .map(line => copy line)
+  expect lines[0] == "time              -18446744073709551615"
+  expect lines[2] == "thirteen wide  on {"─".repeat(20)}≈─"
+}
+
+test "the widest page has a single panel" {
+  var clock = Track("clock")
+  for time in 0..100 {
+    clock.record(time, if time % 2 == 0 { :on } else { :off })
+  }
+
+  expect draw([clock], Options { width: Int.max_value() }).count("time") == 1
+}
+
 expect draw([]) == ""
 expect draw([Track("silent")]) == ""

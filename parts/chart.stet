@@ -11,7 +11,7 @@ import ./trace { Pen, has_upper_tier }
 import ./track { Track }
 import ./zoom
 
-// In 40 columns, the widest margin still leaves room for the longest time.
+// In 40 columns, the widest margin (18) still leaves room for the longest time and a space (22).
 pub type Width = Int where it >= 40
 
 pub data Options {
@@ -23,7 +23,7 @@ pub data Options {
   origin: Int = 0,
   // If this is none, a round scale is chosen that keeps the picture compact and has few breaks.
   scale: Scale? = none,
-  // An interval that would take more columns than this is compressed.
+  // An interval that would take more columns than this is compressed, unless labels need them.
   idle_width: Positive = 24,
   charset: Charset = :unicode,
 }

@@ -29,9 +29,6 @@ pub fn Slot.finish(self, edit row: Row, stroke: Glyph, charset: Charset) {
   row.fill_to(@end, stroke.text(charset))
 }
 
-// A time can be 21 characters long, and a space follows it.
-pub const longest_time_room = 22
-
 pub fn time_label(time: Int, origin: Int) -> Text { (i128(time) - origin).text() }
 
 pub fn time_room(time: Int, origin: Int) -> Size { time_label(time, origin).size + 1 }

@@ -15,7 +15,7 @@ expect draw_line(every_fit, :ascii) == "+----+...+---~-+"
 // Even the narrowest gap has its mark.
 expect draw_line([Slot { time: 0, start: 0, end: 2, fit: :compressed }], :unicode) == "┬≈"
 
-expect time_room(Int.min_value(), origin: Int.max_value()) == longest_time_room
+expect time_room(Int.min_value(), origin: Int.max_value()) == 22
 
 test "a slot's fit follows from its width" {
   intervals = [(0, 4), (4, 8), (8, 12)].map(((start, end)) => {

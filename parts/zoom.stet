@@ -36,7 +36,12 @@ fn candidates(intervals: [Interval]) -> List<Scale> {
 
 fn power_of_ten_up_to(duration: u64) -> Int {
   var power = 1
-  while power.checked_mul(10) is some(next) and next <= duration { power = next }
+  while power.checked_mul(10) is some(next) and next <= duration {
+    decreases Int.max_value() - power
+
+    power = next
+  }
+
   power
 }
 
