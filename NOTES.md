@@ -14,3 +14,14 @@
 4. Every panel begins with each track's current value.
 5. Wherever the ruler isn't to scale, it says so.
 6. Every label can be read in full, and no line is wider than I asked for.
+
+## Other rules
+- The values that a picture opens with are drawn without an edge.
+- The traces run a little past the last moment, to show the final values. There's no ruler there.
+- A panel ends between two intervals, and never in the middle of one.
+- A track that's ever on or off takes two rows, and any other takes one.
+- A name that would take more than a third of the width gets its own line, above its trace.
+- An interval is never compressed to less than its labels need.
+- Control characters in names, labels and the unit are written out, as in `\n` or `\u{1b}`.
+- The legend has only the entries that the picture uses.
+- Every line ends with a newline and has no trailing spaces. With no records, the text is empty.
