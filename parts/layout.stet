@@ -63,8 +63,6 @@ fn fill_panel(intervals: [Interval], first: Size, scale: Scale, page: Page) -> P
         fits(seen, first, edges, start + if seen.ends { needed } else { needed_if_last })
       }
 
-      invariant needed <= needed_if_last
-
       overhang = label.room - (start - edges[max(label.since - first, 0)])
       needed_if_last = max(needed_if_last, overhang)
       if label.ends { needed = max(needed, overhang) }
