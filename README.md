@@ -65,7 +65,7 @@ text may move the marks that lie between two such labels.
 | Field | Default | Meaning |
 |-|-|-|
 | `width` | 80 | The most columns in a line. Less than 40 is a panic, so check an outside number with `Width.of(n)` |
-| `unit` | none | What time is counted in, such as `"ms"` |
+| `unit` | `""` | What time is counted in, such as `"ms"` |
 | `origin` | 0 | Subtracted from each time that's shown. Set it to your start time if timestamps are long |
 | `scale` | chosen for you | For example, `Scale { columns: 1, time: 10 }` |
 | `idle_width` | 24 | An interval that would take more columns than this, or than a panel has, is compressed |
@@ -76,9 +76,9 @@ A million changes on eight tracks take about four seconds, and make about 200 MB
 ## What's proved
 These are proved of the steps that plan a picture:
 - Each time at which a track changed is listed as a moment exactly once, in order.
-- Once a track's records are sorted, dropping the repeats loses no real change. A change is never
-  taken for a steady value, even if it's undone at the same time, and the value that's looked up for
-  a moment is that of the track's last change up to then.
+- Once a track's records are sorted, dropping the repeats keeps every value that it changed to, with
+  its time. A change is never taken for a steady value, even if it's undone at the same time, and the
+  value that's looked up for a moment is that of the track's last change up to then.
 - Every moment gets a place in exactly one panel, in order, and at least two columns, so no pulse is
   squeezed out. No panel is wider than the space that it was given, and each label gets the room
   that was asked for it.
