@@ -81,6 +81,20 @@ test "values that lasted no time are listed under their panel" {
     """
 }
 
+test "a note counts its time from the origin, as the ruler does" {
+  tracks = [Track("irq", [(1000, :off), (1006, :on), (1006, :off)])]
+  expect draw(tracks, Options { origin: 1000, scale: one_to_one }) == """
+    time     0     6
+             ┬─────┬
+    irq            ║
+         off ──────║─
+    * irq at 6: off → on → off
+
+    1 column = 1, 0 is 1000
+
+    """
+}
+
 test "a label that's wider than a panel is shortened, and given in full below" {
   label = "waiting for the lock on\norders and on customers"
   expect draw([Track("job", [(0, :state(label))])], Options { width: 40 }) == """

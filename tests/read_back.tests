@@ -89,13 +89,25 @@ fn text_of(row: [Char]) -> Text { row.filter(c => c != '\0').map(c => "{c}").joi
 // `ticks` has the column of each of the `times`. Notes have their spaces and line breaks removed.
 data Panel { times: List<Int>, ticks: List<Int>, rows: List<List<Char>>, notes: Text }
 
-fn read_panel(text: Str, width: Int) -> Panel {
-  (drawing, notes) = text.cut('*')
-  rows = drawing.lines().map(line => cells(line, width))
-  ticks = List.filled_by(width, column => column).filter(column => rows[1][column] == '┬')
-  times = ticks.map(tick => text_of(rows[0][tick..]).cut(' ').0.to_int() else panic("no time"))
-  Panel { times, ticks, rows, notes: squeezed(notes else "") }
+fn read_panel(text: Str, options: Options) -> Panel {
+  drawing = text.cut('*').0
+  rows = drawing.lines().map(line => cells(line, options.width))
+  ticks = List.filled_by(options.width, column => column).filter(column => rows[1][column] == '┬')
+  times = ticks.map(tick => read_time(text_of(rows[0][tick..]).cut(' ').0, options.origin))
+  Panel { times, ticks, rows, notes: squeezed(text[drawing.size..].cut_text("\n\n").0) }
 }
+
+// A time that's counted from an origin may be too large for an Int.
+fn read_time(word: Str, origin: Int) -> Int {
+  distance = i128(word.trim_prefix("-").to_u64() else panic("no time"))
+  Int(if word.starts_with("-") { origin - distance } else { origin + distance })
+}
+
+// The columns that a panel can take, beside its margin.
+fn Panel.space(self) -> Int { @rows[0].size - @ticks[0] }
+
+// A label follows an edge, and has a space on each side.
+fn room_for(label: Str) -> Int { unicode.display_width(label) + 3 }
 
 fn squeezed(text: Str) -> Text { text.replace(" ", "").replace("\n", "") }
 
@@ -123,12 +135,7 @@ fn check_trace(panel: Panel, rows: [List<Char>], track: Track, first_time: Int) 
       expect not row[tick + 1..panel.ticks.get(n + 1) else row.size].any(is_edge)
     }
 
-    if values.size > 2 {
-      sequence = values.map(name_of).join("→")
-      expect lower[tick] == '║'
-      expect panel.notes.contains(squeezed("{track.name} at {time}: {sequence}"))
-    }
-
+    expect (lower[tick] == '║') == (values.size > 2)
     if value is :state(label) {
       if n == 0 or has_edge { check_label(panel, lower[tick + 1..], label) }
     } else {
@@ -153,9 +160,30 @@ fn check_trace(panel: Panel, rows: [List<Char>], track: Track, first_time: Int) 
 
 fn check_label(panel: Panel, rest: [Char], label: Str) {
   shown = text_of(rest)
-  if shown.starts_with(" {label} ") { return }
-  expect shown.ends_with("… ") and " {label}".starts_with(shown.trim_suffix("… "))
-  expect panel.notes.contains(squeezed(label))
+  if room_for(label) <= panel.space() {
+    expect shown.starts_with(" {label} ")
+  } else {
+    expect shown.ends_with("… ") and " {label}".starts_with(shown.trim_suffix("… "))
+  }
+}
+
+// There's a note for each run of values that took no time, and for each label that's shortened. It
+// names its time as the ruler does.
+fn check_notes(panel: Panel, tracks: [Track], origin: Int) {
+  var expected = ""
+  for n, time in panel.times {
+    for track in tracks {
+      values = values_at(track, time)
+      heading = "* {track.name} at {i128(time) - origin}:"
+      if values.size > 2 {
+        expected.add("{heading} {values.map(name_of).join("→")}")
+      } else if values[values.size - 1] is :state(label) and room_for(label) > panel.space() {
+        if n == 0 or values.size > 1 { expected.add("{heading} {label}") }
+      }
+    }
+  }
+
+  expect panel.notes == squeezed(expected)
 }
 
 // Reads "3 columns = 10" from the legend.
@@ -200,7 +228,7 @@ fn check_picture(tracks: [Track], options: Options) {
   picture = draw(tracks, options)
   expect picture.lines().all(line => unicode.display_width(line) <= options.width)
   sections = "\n{picture}".split_text("\ntime").list()
-  panels = sections[1..].map(text => read_panel("time{text}", options.width))
+  panels = sections[1..].map(text => read_panel("time{text}", options))
 
   times = expected_times(tracks)
   expect panels.flat_map(panel => copy panel.times) == times
@@ -212,6 +240,8 @@ fn check_picture(tracks: [Track], options: Options) {
       check_trace(panel, panel.rows[row..row + height], track, times[0])
       row += height
     }
+
+    check_notes(panel, tracks, options.origin)
   }
 
   if times.size > 1 {
@@ -226,9 +256,10 @@ test "a picture says what was recorded" (
   width: PageWidth,
   ratio: (Small, Small)?,
   idle_width: Small,
+  origin: Era,
 ) {
   scale = ratio.map(((columns, time)) => Scale { columns, time })
-  check_picture(tracks_of(records), Options { width, scale, idle_width })
+  check_picture(tracks_of(records), Options { width, scale, idle_width, origin: origin.start })
 }
 
 test "so does a long, busy one" (seed: u64, width: PageWidth) {
