@@ -76,7 +76,7 @@ test "values that lasted no time are listed under their panel" {
     * irq at 6: off → on → off
     * job at 6: run → unknown → done
 
-    1 column = 1, ░ unknown
+    1 column = 1
 
     """
 }
@@ -119,6 +119,24 @@ test "a scale is chosen, and a legend that's too wide gets a line for each entry
     ... widened
     ~ compressed
     ? unknown
+
+    """
+}
+
+test "the legend has the marks of every panel" {
+  tracks = [Track("led", [(0, :on), (20, :off), (35, :on), (36, :off), (900, :on)])]
+  expect draw(tracks, Options { width: 40, scale: one_to_one }) == """
+    time     0
+             ┬───────────────────
+    led   on ────────────────────
+
+
+    time     20             35 36   900
+             ┬──────────────┬··┬──≈─┬
+    led      ┐              ┌──┐  ≈ ┌───
+         off └──────────────┘  └──≈─┘
+
+    1 column = 1, ··· widened, ≈ compressed
 
     """
 }

@@ -146,11 +146,7 @@ fn Chart.add_notes(self, edit picture: Text, slots: [Slot]) {
 }
 
 fn Chart.add_legend(self, edit picture: Text, scale: Scale, take fits: Set<Fit>) {
-  has_unknown = @lanes.any(lane => {
-    lane.history.step_at(@pen.start).after == :unknown
-      or lane.history.changes.any(change => change.value == :unknown)
-  })
-
+  has_unknown = @lanes.any(lane => @pen.draws_shade(lane.history))
   unit = printable(@options.unit)
   legend = Legend { scale, unit, origin: @options.origin, fits, has_unknown }
   entries = legend.entries(@options.charset)

@@ -16,6 +16,13 @@ pub fn has_upper_tier(history: History) -> Bool {
   history.changes.any(change => change.value is :on | :off)
 }
 
+// An unknown value that lasted no time is only named in a note, so it isn't shaded.
+pub fn Pen.draws_shade(self, history: History) -> Bool {
+  history.step_at(@start).after == :unknown or history.changes.any(change => {
+    change.value == :unknown and history.step_at(change.at).after == :unknown
+  })
+}
+
 // A label follows its band's edge, and has a space on each side.
 const label_margin = 3
 

@@ -94,7 +94,7 @@ fn read_panel(text: Str, options: Options) -> Panel {
   rows = drawing.lines().map(line => cells(line, options.width))
   ticks = List.filled_by(options.width, column => column).filter(column => rows[1][column] == '┬')
   times = ticks.map(tick => read_time(text_of(rows[0][tick..]).cut(' ').0, options.origin))
-  Panel { times, ticks, rows, notes: squeezed(text[drawing.size..].cut_text("\n\n").0) }
+  Panel { times, ticks, rows, notes: squeezed(text[drawing.size..]) }
 }
 
 // A time that's counted from an origin may be too large for an Int.
@@ -186,6 +186,28 @@ fn check_notes(panel: Panel, tracks: [Track], origin: Int) {
   expect panel.notes == squeezed(expected)
 }
 
+// Returns the panels' text and the legend's. Of the lines that follow a blank one, only the legend
+// starts with a number or a mark.
+fn cut_legend(picture: Str) -> (Str, Str) {
+  last = (picture.split_text("\n\n").list().last() else "").trim_prefix("\n")
+  has_legend = last.char_list().first() is some('0'..='9' | '·' | '≈' | '░')
+  if has_legend { (picture.trim_suffix(last), last) } else { (picture, "") }
+}
+
+// The legend explains each mark that some panel uses, and no other.
+fn check_legend(legend: Str, drawn: Str, scale: Scale?, origin: Int) {
+  var entries = List<Text>()
+  if scale is some(Scale { columns, time }) {
+    entries.push("{columns} {if columns == 1 { "column" } else { "columns" }} = {time}")
+  }
+
+  if origin != 0 { entries.push("0 is {origin}") }
+  if drawn.contains("·") { entries.push("··· widened") }
+  if drawn.contains("≈") { entries.push("≈ compressed") }
+  if drawn.contains("░") { entries.push("░ unknown") }
+  expect legend.lines().join(", ") == entries.join(", ")
+}
+
 // Reads "3 columns = 10" from the legend.
 fn read_scale(legend: Str) -> Scale {
   words = legend.replace(",", " ").words().list()
@@ -227,7 +249,8 @@ fn check_ruler(panels: [Panel], times: [Int], scale: Scale) {
 fn check_picture(tracks: [Track], options: Options) {
   picture = draw(tracks, options)
   expect picture.lines().all(line => unicode.display_width(line) <= options.width)
-  sections = "\n{picture}".split_text("\ntime").list()
+  (drawn, legend) = cut_legend(picture)
+  sections = "\n{drawn}".split_text("\ntime").list()
   panels = sections[1..].map(text => read_panel("time{text}", options))
 
   times = expected_times(tracks)
@@ -244,11 +267,10 @@ fn check_picture(tracks: [Track], options: Options) {
     check_notes(panel, tracks, options.origin)
   }
 
-  if times.size > 1 {
-    scale = read_scale(picture.split_text("\n\n").list().last() else "")
-    if options.scale is some(asked) { expect scale == asked }
-    check_ruler(panels, times, scale)
-  }
+  // A picture of a single moment has no scale.
+  scale: Scale? = if times.size > 1 { options.scale else read_scale(legend) } else { none }
+  if scale is some(used) { check_ruler(panels, times, used) }
+  if not times.is_empty() { check_legend(legend, drawn, scale, options.origin) }
 }
 
 test "a picture says what was recorded" (
