@@ -1,6 +1,10 @@
 # Notes
 
 ## Open questions about the spec
+- **Is an idle interval compressed when it's only a few columns wide?** With `idle_width` 1, one of
+  three columns is idle. In two, the gap mark would hide its value, and the spec says that a pulse
+  stays visible. So a gap keeps the room for its labels and two more columns, and an idle interval
+  that's no wider than that isn't compressed.
 - **Is a widened interval a break in the time scale?** The spec only names compressed gaps. A reader
   would misjudge a widened interval just as badly, so it's marked too, in a different way.
 - **How is a pulse drawn that starts and ends at the same timestamp?** Its changes have to share a

@@ -68,8 +68,11 @@ text may move the marks that lie between two such labels.
 | `unit` | `""` | What time is counted in, such as `"ms"` |
 | `origin` | 0 | Subtracted from each time that's shown. Set it to your start time if timestamps are long |
 | `scale` | chosen for you | For example, `Scale { columns: 1, time: 10 }` |
-| `idle_width` | 24 | An interval that would take more columns than this, or than a panel has, is compressed |
+| `idle_width` | 24 | An interval is idle if it would take more columns than this, or than a panel has |
 | `charset` | `:unicode` | `:ascii` draws with ASCII only. Your names and labels stay as they are |
+
+An idle interval is compressed to the room that its time and labels need, plus two columns for the
+mark, which makes at least four. If it's no wider than that anyway, it isn't compressed.
 
 A million changes on eight tracks take about four seconds, and make about 200 MB of text.
 

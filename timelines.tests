@@ -123,6 +123,26 @@ test "a scale is chosen, and a legend that's too wide gets a line for each entry
     """
 }
 
+// The ruler over a flag that's on for this long, at a column for each unit of time.
+fn ruler_over_pulse(duration: Int, options: Options) -> Text {
+  tracks = [Track("led", [(0, :on), (duration, :off)])]
+  draw(tracks, Options { ..options, scale: one_to_one }).lines()[1].trim()
+}
+
+test "the caller says how long an interval has to be to count as idle" {
+  expect ruler_over_pulse(8, Options { idle_width: 8 }) == "┬───────┬"
+  expect ruler_over_pulse(9, Options { idle_width: 8 }) == "┬─≈─┬"
+  expect ruler_over_pulse(40, Options { idle_width: 40 }) == "┬{"─".repeat(39)}┬"
+  expect ruler_over_pulse(24, Options {}) == "┬{"─".repeat(23)}┬"
+  expect ruler_over_pulse(25, Options {}) == "┬─≈─┬"
+}
+
+test "an idle interval stays to scale if compressing it would save nothing" {
+  expect ruler_over_pulse(3, Options { idle_width: 1 }) == "┬──┬"
+  expect ruler_over_pulse(4, Options { idle_width: 1 }) == "┬───┬"
+  expect ruler_over_pulse(5, Options { idle_width: 1 }) == "┬─≈─┬"
+}
+
 test "the legend has the marks of every panel" {
   tracks = [Track("led", [(0, :on), (20, :off), (35, :on), (36, :off), (900, :on)])]
   expect draw(tracks, Options { width: 40, scale: one_to_one }) == """

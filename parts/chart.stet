@@ -23,7 +23,8 @@ pub data Options {
   origin: Int = 0,
   // If this is none, a round scale is chosen that keeps the picture compact and has few breaks.
   scale: Scale? = none,
-  // An interval that would take more columns than this is compressed, unless labels need them.
+  // An interval that would take more columns than this is compressed, as far as its labels and the
+  // gap mark allow.
   idle_width: Positive = 24,
   charset: Charset = :unicode,
 }

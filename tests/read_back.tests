@@ -217,12 +217,17 @@ fn read_scale(legend: Str) -> Scale {
   }
 }
 
+// The ruler from a panel's nth tick up to the next.
+fn Panel.stretch(self, n: Int) -> Text {
+  text_of(@rows[1][@ticks[n]..@ticks.get(n + 1) else @rows[1].size]).trim_end()
+}
+
 // Any stretch of unmarked ruler is right to within a column, and each mark tells the truth.
 fn check_ruler(panels: [Panel], times: [Int], scale: Scale) {
   var index = 0, error: i128 = 0
   for panel in panels {
-    for n, tick in panel.ticks {
-      line = text_of(panel.rows[1][tick..panel.ticks.get(n + 1) else panel.rows[1].size]).trim_end()
+    for n in 0..panel.ticks.size {
+      line = panel.stretch(n)
       if index + 1 == times.size {
         expect line == "┬"
         return
@@ -242,6 +247,32 @@ fn check_ruler(panels: [Panel], times: [Int], scale: Scale) {
       }
 
       index += 1
+    }
+  }
+}
+
+// An idle interval keeps room for its labels and two columns for its mark, and no more. Any other
+// is never compressed, and is widened no further than its labels call for.
+fn check_widths(panel: Panel, tracks: [Track], times: [Int], scale: Scale, options: Options) {
+  for n, time in panel.times {
+    next = times.first_where(later => later > time) else return
+    from = (i128(time) - times[0]) * scale.columns / scale.time
+    to = (i128(next) - times[0]) * scale.columns / scale.time
+    time_room = "{i128(time) - options.origin} ".size
+    var widest_room = time_room
+    for track in tracks {
+      if values_at(track, time).last() is some(:state(label)) {
+        widest_room = max(widest_room, room_for(label))
+      }
+    }
+
+    true_width = to - from
+    width = panel.stretch(n).char_count()
+    expect width <= max(true_width, widest_room)
+    if true_width > min(options.idle_width, panel.space()) {
+      expect min(true_width, min(time_room + 2, panel.space())) <= width <= widest_room + 2
+    } else {
+      expect width >= true_width
     }
   }
 }
@@ -269,7 +300,11 @@ fn check_picture(tracks: [Track], options: Options) {
 
   // A picture of a single moment has no scale.
   scale: Scale? = if times.size > 1 { options.scale else read_scale(legend) } else { none }
-  if scale is some(used) { check_ruler(panels, times, used) }
+  if scale is some(used) {
+    check_ruler(panels, times, used)
+    for panel in panels { check_widths(panel, tracks, times, used, options) }
+  }
+
   if not times.is_empty() { check_legend(legend, drawn, scale, options.origin) }
 }
 
