@@ -60,6 +60,18 @@ test "a long name gets a line to itself, and times can be counted from an origin
     """
 }
 
+test "a name that's wider than the page is wrapped" {
+  tracks = [Track("the number of connections that are waiting for a worker", [(0, :state("3"))])]
+  expect draw(tracks, Options { width: 40 }) == """
+    time  0
+          ┬
+    the number of connections that are
+    waiting for a worker
+          ═ 3
+
+    """
+}
+
 test "values that lasted no time are listed under their panel" {
   tracks = [
     Track("irq", [(0, :off), (6, :on), (6, :off)]),

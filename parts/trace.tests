@@ -23,6 +23,26 @@ test "a state is a band, whose label may run past other tracks' moments" {
   expect drawn(values, 0, 4)[1] == "░░░░░░╞ a ══╪ waiting ══╡░░░░░"
 }
 
+test "a band stays on the lower row of a track that's also a flag" {
+  a = Value.state("a")
+  values: List<(Int, Value)> = [
+    (0, :on),
+    (1, a),
+    (2, :off),
+    (3, a),
+    (4, :unknown),
+    (5, a),
+    (6, :on),
+  ]
+  expect drawn(values, 0, 6)
+    == ["──────┐     │     │     │░░░░░│     ┌─────", "      ╞ a ══╡─────╞ a ══╡░░░░░╞ a ══╡     "]
+}
+
+test "a flag's corners join its line, and not the shading" {
+  values: List<(Int, Value)> = [(0, :on), (1, :unknown), (2, :off)]
+  expect drawn(values, 0, 2) == ["──────┐░░░░░│     ", "      │░░░░░└─────"]
+}
+
 test "a later panel repeats the label, and has an edge only if the value changed there" {
   values: List<(Int, Value)> = [(0, :state("a")), (2, :state("b"))]
   expect drawn(values, 1, 1)[1] == "═ a ══"

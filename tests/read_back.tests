@@ -27,11 +27,13 @@ table Choice | label: Str {
 type TrackNumber = Int where 0 <= it <= 2
 type Offset = Int where 0 <= it <= 15
 type Small = Int where 1 <= it <= 30
+type NameSize = Int where 2 <= it <= 150
 type PageWidth = Int where 40 <= it <= 100
 data Record { track: TrackNumber, era: Era, offset: Offset, choice: Choice }
 
-fn tracks_of(records: [Record]) -> List<Track> {
-  var tracks = List.filled_by(3, n => Track("t{n}"))
+fn tracks_of(records: [Record], name_sizes: [NameSize; 3] = [2, 2, 2]) -> List<Track> {
+  words = " with a name of many words".repeat(6)
+  var tracks = List.filled_by(3, n => Track("t{n}{words}".first_bytes(name_sizes[n]).trim()))
   for record in records {
     value: Value = match record.choice {
       :off => :off
@@ -125,6 +127,7 @@ fn is_edge(c: Char) -> Bool { "│┌┐└┘╞╪╡║".contains("{c}") }
 // Checks one track's rows, of which the last is the lower.
 fn check_trace(panel: Panel, rows: [List<Char>], track: Track, first_time: Int) {
   lower = rows[rows.size - 1]
+  var label_end = 0
   for n, time in panel.times {
     tick = panel.ticks[n]
     values = values_at(track, time)
@@ -136,35 +139,44 @@ fn check_trace(panel: Panel, rows: [List<Char>], track: Track, first_time: Int) 
     }
 
     expect (lower[tick] == '║') == (values.size > 2)
-    if value is :state(label) {
-      if n == 0 or has_edge { check_label(panel, lower[tick + 1..], label) }
-    } else {
-      if n == 0 and rows.size == 2 {
-        expect text_of(rows[0][..tick]).ends_with(" on ") == (value == :on)
-        expect text_of(lower[..tick]).ends_with(" off ") == (value == :off)
-      }
+    if n == 0 and rows.size == 2 {
+      expect text_of(rows[0][..tick]).ends_with(" on ") == (value == :on)
+      expect text_of(lower[..tick]).ends_with(" off ") == (value == :off)
+    }
 
-      for column in tick + 1..(panel.ticks.get(n + 1) else tick + 2) {
-        seen = text_of(rows.map(row => row[column]))
-        expected = match value {
-          :on => "─ "
-          :off => " ─"
-          else => "░".repeat(rows.size)
-        }
+    if value is :state(label) and (n == 0 or has_edge) {
+      label_end = tick + 1 + check_label(panel, lower[tick + 1..], label)
+    }
 
-        expect seen == expected or (panel.rows[1][column] == '≈' and seen == "≈".repeat(rows.size))
-      }
+    // The gap mark cuts every stroke but a label, and leaves the value on show after it.
+    end = tick + max(panel.stretch(n).char_count(), 2)
+    expect panel.rows[1][end - 1] != '≈'
+    for column in (if has_edge { tick + 1 } else { tick })..end {
+      (top, bottom) = if panel.rows[1][column] == '≈' { ('≈', '≈') } else { strokes_of(value) }
+      if rows.size == 2 { expect rows[0][column] == top }
+      if column >= label_end { expect lower[column] == bottom }
     }
   }
 }
 
-fn check_label(panel: Panel, rest: [Char], label: Str) {
+// What a value looks like on the upper row and on the lower.
+table strokes_of(value: Value) -> (Char, Char) {
+  :on       => ('─', ' ')
+  :off      => (' ', '─')
+  :state(_) => (' ', '═')
+  :unknown  => ('░', '░')
+}
+
+// Returns the columns that the label and its spaces take.
+fn check_label(panel: Panel, rest: [Char], label: Str) -> Int {
   shown = text_of(rest)
   if room_for(label) <= panel.space() {
     expect shown.starts_with(" {label} ")
-  } else {
-    expect shown.ends_with("… ") and " {label}".starts_with(shown.trim_suffix("… "))
+    return room_for(label) - 1
   }
+
+  expect shown.ends_with("… ") and " {label}".starts_with(shown.trim_suffix("… "))
+  rest.size
 }
 
 // There's a note for each run of values that took no time, and for each label that's shortened. It
@@ -277,6 +289,24 @@ fn check_widths(panel: Panel, tracks: [Track], times: [Int], scale: Scale, optio
   }
 }
 
+// Finds a track's name in full, from this row on, and returns the row that its trace starts in. A
+// name that would take over a third of the width has lines of its own.
+fn check_name(panel: Panel, first_row: Int, name: Str) -> Int {
+  if name.size * 3 <= panel.rows[0].size {
+    expect text_of(panel.rows[first_row][..panel.ticks[0]]).starts_with("{name} ")
+    return first_row
+  }
+
+  var row = first_row, words = List<Text>()
+  while words.join(" ").size < name.size {
+    words.push(text_of(panel.rows[row]).trim_end())
+    row += 1
+  }
+
+  expect words.join(" ") == name
+  row
+}
+
 fn check_picture(tracks: [Track], options: Options) {
   picture = draw(tracks, options)
   expect picture.lines().all(line => unicode.display_width(line) <= options.width)
@@ -290,11 +320,12 @@ fn check_picture(tracks: [Track], options: Options) {
     var row = 2
     for track in tracks {
       height = if track.changes.any(change => change.value is :on | :off) { 2 } else { 1 }
-      expect text_of(panel.rows[row]).starts_with(track.name)
+      row = check_name(panel, row, track.name)
       check_trace(panel, panel.rows[row..row + height], track, times[0])
       row += height
     }
 
+    expect panel.rows[row..].all(extra => text_of(extra).is_blank())
     check_notes(panel, tracks, options.origin)
   }
 
@@ -310,13 +341,15 @@ fn check_picture(tracks: [Track], options: Options) {
 
 test "a picture says what was recorded" (
   records: List<Record>,
+  name_sizes: [NameSize; 3],
   width: PageWidth,
   ratio: (Small, Small)?,
   idle_width: Small,
   origin: Era,
 ) {
   scale = ratio.map(((columns, time)) => Scale { columns, time })
-  check_picture(tracks_of(records), Options { width, scale, idle_width, origin: origin.start })
+  options = Options { width, scale, idle_width, origin: origin.start }
+  check_picture(tracks_of(records, name_sizes), options)
 }
 
 test "so does a long, busy one" (seed: u64, width: PageWidth) {
@@ -335,7 +368,11 @@ test "any text, times and options give clean lines that fit" (
   width: PageWidth,
   options: Options,
 ) {
-  for line in draw(tracks, Options { ..options, width }).lines() {
+  picture = draw(tracks, Options { ..options, width })
+  expect picture.is_empty() == tracks.all(track => track.changes.is_empty())
+  expect picture.is_empty() or picture.ends_with("\n")
+  for line in picture.lines() {
+    expect not line.ends_with(" ")
     expect unicode.display_width(line) <= width
     expect not line.char_list().any(c => c.is_unsafe_to_print())
   }
