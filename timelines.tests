@@ -119,6 +119,25 @@ test "a label that's wider than a panel is shortened, and given in full below" {
     """
 }
 
+test "the ellipsis and the arrows have ASCII forms too" {
+  tracks = [
+    Track("job", [(0, :state("waiting for the lock on orders and on customers"))]),
+    Track("irq", [(0, :on), (0, :off)]),
+  ]
+
+  expect draw(tracks, Options { width: 40, charset: :ascii }) == """
+    time     0
+             +
+    job      = waiting for the lock on o...
+    irq      !
+         off !------------------------------
+    * job at 0: waiting for the lock on
+    orders and on customers
+    * irq at 0: unknown -> on -> off
+
+    """
+}
+
 test "a scale is chosen, and a legend that's too wide gets a line for each entry" {
   tracks = [Track("led", [(0, :on), (200, :off), (201, :on), (401, :off), (9000, :unknown)])]
   expect draw(tracks, Options { width: 40, unit: "us", charset: :ascii }) == """

@@ -390,6 +390,16 @@ test "the ASCII picture is the same, character for character" (records: List<Rec
   plain = draw(tracks, Options { width: 200, charset: :ascii })
   expect plain.is_ascii()
   expect without_notes(plain) == without_notes(expected)
+  expect squeezed(plain) == squeezed(expected.replace("→", "->"))
+}
+
+test "an ASCII picture has nothing else in it, even if labels are shortened" (
+  records: List<Record>,
+  width: PageWidth,
+) {
+  tracks = tracks_of(records.filter(record => record.choice != :wide))
+  plain = draw(tracks, Options { width, charset: :ascii })
+  expect plain.is_ascii() and plain.lines().all(line => line.size <= width)
 }
 
 // A note's arrows are longer in ASCII, so it may wrap differently.
