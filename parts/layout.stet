@@ -4,6 +4,9 @@ import ./scale { Positive, Scale, Span }
 // One column shows the moment's changes, and one shows the values that they led to.
 pub const narrowest = 2
 
+// A gap gets two extra columns, so that its mark is clear of the labels and the values.
+const gap_margin = 2
+
 // Text that's on show during an interval. It's written at the start of the interval `since`, or of
 // the panel if that's later, and takes `room` columns. If it `ends`, the next moment replaces it.
 pub data Label { since: Size, room: Size, ends: Bool }
@@ -11,7 +14,7 @@ pub data Label { since: Size, room: Size, ends: Bool }
 pub data Interval { span: Span, labels: List<Label> }
 
 // An interval that would take more than `idle_width` columns is compressed.
-pub data Page { width: Int, idle_width: Positive } where width >= narrowest
+pub data Page { width: Int, idle_width: Positive } where width >= narrowest + gap_margin
 
 // A run of intervals, from the one at index `first`. Its nth interval takes the columns from
 // `edges[n]` up to `edges[n + 1]`, and that interval's moment is drawn in the first of them.
@@ -24,6 +27,7 @@ pub fn lay_out(intervals: [Interval], scale: Scale, page: Page) -> List<Panel> {
   claim ends_at(result) == intervals.size
   claim every p, panel in result { panel.first == ends_at(result[..p]) }
   claim every panel in result { is_in_order(panel, page) and has_room(panel, intervals) }
+  claim every panel in result { compresses_idle_time(panel, intervals, scale, page) }
   claim terminates
 
   var panels = List<Panel>(), next = 0
@@ -44,14 +48,20 @@ fn fill_panel(intervals: [Interval], first: Size, scale: Scale, page: Page) -> P
   claim result.first == first and first + result.edges.size - 1 <= intervals.size
   claim is_in_order(result, page)
   claim has_room(result, intervals)
+  claim compresses_idle_time(result, intervals, scale, page)
 
   var edges: List<Int> = [0], right_edge = 0
   for index in first..intervals.size {
     invariant edges.size == index - first + 1 and right_edge >= edges[index - first]
+    invariant every edge in edges { edge <= edges[index - first] }
     invariant replaced_labels_fit(intervals, first, edges)
     invariant index == first or every label in intervals[index - 1].labels {
       fits(label, first, edges[..index - first], right_edge)
     }
+
+    invariant compresses_idle_time(Panel { first, edges }, intervals, scale, page)
+    invariant index == first
+      or is_fair_width(right_edge - edges[index - first - 1], intervals[index - 1], scale, page)
 
     interval = intervals[index]
     start = edges[index - first]
@@ -62,6 +72,8 @@ fn fill_panel(intervals: [Interval], first: Size, scale: Scale, page: Page) -> P
       invariant every seen in interval.labels[..done] {
         fits(seen, first, edges, start + if seen.ends { needed } else { needed_if_last })
       }
+
+      invariant narrowest <= needed <= needed_if_last <= widest_room(interval.labels)
 
       overhang = label.room - (start - edges[max(label.since - first, 0)])
       needed_if_last = max(needed_if_last, overhang)
@@ -81,9 +93,8 @@ fn fill_panel(intervals: [Interval], first: Size, scale: Scale, page: Page) -> P
 
 fn interval_width(true_width: i128?, needed: Int, page: Page) -> Int {
   wanted = true_width else return needed
-
-  // A gap gets two extra columns, so that its mark is clear of the labels.
-  limit = if wanted > page.idle_width or wanted > page.width { needed + 2 } else { page.width }
+  is_idle = wanted > page.idle_width or wanted > page.width
+  limit = if is_idle { needed + gap_margin } else { page.width }
   Int(max(needed, min(wanted, min(limit, page.width))))
 }
 
@@ -106,6 +117,36 @@ spec fn is_in_order(panel: Panel, page: Page) -> Bool {
     and panel.edges[0] == 0
     and panel.edges[panel.edges.size - 1] <= page.width
     and every n in 1..panel.edges.size { panel.edges[n] >= panel.edges[n - 1] + 2 }
+}
+
+spec fn compresses_idle_time(
+  panel: Panel,
+  intervals: [Interval],
+  scale: Scale,
+  page: Page,
+) -> Bool {
+  panel.first + panel.edges.size - 1 <= intervals.size and every n in 1..panel.edges.size {
+    is_fair_width(panel.edges[n] - panel.edges[n - 1], intervals[panel.first + n - 1], scale, page)
+  }
+}
+
+// An idle interval takes at most two columns more than its widest label, but is never cut to fewer
+// than four. No other interval is cut at all.
+pub spec fn is_fair_width(width: Int, interval: Interval, scale: Scale, page: Page) -> Bool {
+  true_width = interval.span.exact_width(scale) else return true
+  if true_width > page.idle_width or true_width > page.width {
+    min(true_width, 4) <= width <= widest_room(interval.labels) + 2
+  } else {
+    width >= true_width
+  }
+}
+
+pub spec fn widest_room(labels: [Label]) -> Int {
+  claim result >= 2 and every label in labels { label.room <= result }
+  claim result == 2 or any label in labels { label.room == result }
+
+  last = labels.last() else return 2
+  max(widest_room(labels[..labels.size - 1]), last.room)
 }
 
 // Each label fits before it's replaced, and before the panel ends.

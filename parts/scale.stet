@@ -16,9 +16,7 @@ pub data Span { start: u64, end: u64? }
 // length, so that errors don't add up along the ruler.
 pub fn Span.true_width(self, scale: Scale) -> i128? {
   claim (result is none) == (@end is none)
-  claim if result is some(width) and @end is some(end) {
-    width == exact_column(scale, end) - exact_column(scale, @start)
-  }
+  claim if result is some(width) { @exact_width(scale) == width }
 
   scale.column(try @end) - scale.column(@start)
 }
@@ -38,6 +36,10 @@ pub fn Span.fit(self, scale: Scale, width: Int) -> Fit {
 
   true_width = @true_width(scale) else return :open_ended
   if width > true_width { :widened } else if width < true_width { :compressed } else { :to_scale }
+}
+
+pub spec fn Span.exact_width(self, scale: Scale) -> Int? {
+  exact_column(scale, try @end) - exact_column(scale, @start)
 }
 
 spec fn exact_column(scale: Scale, elapsed: Int) -> Int { elapsed * scale.columns / scale.time }
