@@ -1,4 +1,6 @@
 // Puts a track's changes in order, and finds the moments that need a column.
+part history_lemmas
+
 import ./track { Change, Track, Value }
 
 // A track's real changes, oldest first. Before the first of them its value is unknown.
@@ -6,7 +8,44 @@ pub type History { pub readonly changes: List<Change> }
   claim is_in_order(@changes) and has_no_repeats(@changes)
 
 pub fn History.new(recorded: [Change]) -> History {
-  History { changes: without_repeats(recorded.sorted_by(change => change.at)) }
+  // Whatever order the records came in, no change is lost or made up.
+  claim every i, record in recorded {
+    if is_real_change(recorded, i) { result.changes.has(record) }
+  }
+
+  claim every change in result.changes { recorded.has(change) }
+  claim every time: Int { value_at(result.changes, time) == value_at(recorded, time) }
+
+  History { changes: without_repeats(in_order(recorded)) }
+}
+
+// Sorts the records by time. Those with the same time stay as they were listed.
+fn in_order(recorded: [Change]) -> List<Change> {
+  claim is_in_order(result)
+  claim every change in result { recorded.has(change) }
+  claim every i, record in recorded {
+    if is_real_change(recorded, i) {
+      any n, change in result { change == record and change.value != last_value(result[..n]) }
+    }
+  }
+
+  claim every time: Int { value_at(result, time) == value_at(recorded, time) }
+
+  order = recorded.sorted_indexes((a, b) => a.at < b.at)
+  sorted = order.map(i => recorded[i])
+  prove every i, record in recorded {
+    if is_real_change(recorded, i) {
+      any n, change in sorted { change == record and change.value != last_value(sorted[..n]) }
+    }
+  } by {
+    sorting_keeps_change(sorted, recorded, order, i)
+  }
+
+  prove every time: Int { value_at(sorted, time) == value_at(recorded, time) } by {
+    sorting_keeps_value(sorted, recorded, order, time)
+  }
+
+  sorted
 }
 
 // Drops each record of a value that the track already had, so that polling doesn't hide idle time.
@@ -18,9 +57,21 @@ fn without_repeats(recorded: [Change]) -> List<Change> {
   }
 
   claim every change in result { recorded.has(change) }
+  claim every time: Int { value_at(result, time) == value_at(recorded, time) }
 
   var changes = List<Change>()
-  for change in recorded {
+  for done, change in recorded {
+    invariant last_value(changes) == last_value(recorded[..done])
+    invariant every kept in changes { recorded[..done].has(kept) }
+    invariant every time: Int { value_at(changes, time) == value_at(recorded[..done], time) }
+
+    prove every time: Int {
+      value_at(changes + [change], time)
+        == if change.at <= time { change.value } else { value_at(changes, time) }
+    } by {
+      newest_wins(changes, change, time)
+    }
+
     if change.value != last_value(changes) { changes.push(change) }
   }
 
@@ -61,10 +112,18 @@ pub fn History.step_at(self, time: Int) -> Step {
   claim result.is_change() == @changes.any(change => change.at == time)
 
   // The value is that of the last change up to and including this time.
+  claim result.before == value_at(@changes, time - 1) and result.after == value_at(@changes, time)
   claim if @changes.all(change => change.at > time) { result.after == :unknown }
   claim every i, change in @changes {
     if change.at <= time and (i + 1 == @changes.size or @changes[i + 1].at > time) {
       result.after == change.value
+    }
+  }
+
+  // Every value that it took is there, however briefly it lasted.
+  claim every change in @changes {
+    if change.at == time {
+      result.after == change.value or result.brief.has(change.value)
     }
   }
 
@@ -101,6 +160,52 @@ pub fn moments(histories: [History], extra: [Int]) -> List<Int> {
 pub fn bounds(tracks: [Track]) -> List<Int> {
   times = tracks.flat_map(track => track.changes.map(change => change.at))
   [times.min() else return [], times.max() else return []]
+}
+
+// The record at this index has another value than the one just before it, or than unknown if it's
+// the first. The records may be in any order.
+pub spec fn is_real_change(records: [Change], index: Int) -> Bool {
+  0 <= index < records.size
+    and (records[index].value != :unknown
+      or any i in 0..records.size { is_earlier(records, i, index) })
+    and every i in 0..records.size {
+      if is_just_before(records, i, index) { records[i].value != records[index].value }
+    }
+}
+
+spec fn is_just_before(records: [Change], a: Int, b: Int) -> Bool {
+  is_earlier(records, a, b)
+    and not any i in 0..records.size { is_earlier(records, a, i) and is_earlier(records, i, b) }
+}
+
+// Of two records with the same time, the one that's listed first happened first.
+spec fn is_earlier(records: [Change], a: Int, b: Int) -> Bool {
+  0 <= a < records.size
+    and 0 <= b < records.size
+    and (records[a].at < records[b].at or (records[a].at == records[b].at and a < b))
+}
+
+// The value of the latest record up to and including this time. The records may be in any order.
+pub spec fn value_at(records: [Change], time: Int) -> Value {
+  index = latest(records, time) else return :unknown
+  records[index].value
+}
+
+spec fn latest(records: [Change], time: Int) -> Int? {
+  claim (result is none) == every record in records { record.at > time }
+  claim if result is some(found) {
+    0 <= found < records.size
+      and records[found].at <= time
+      and every i, record in records { record.at > time or not is_earlier(records, found, i) }
+  }
+
+  last = records.last() else return none
+  rival = latest(records[..records.size - 1], time)
+  if last.at > time or (rival is some(i) and records[i].at > last.at) {
+    rival
+  } else {
+    records.size - 1
+  }
 }
 
 spec fn is_in_order(changes: [Change]) -> Bool {
