@@ -4,14 +4,15 @@ pub module
 
 import ./parts/chart
 import ./parts/glyphs
+import ./parts/options
 import ./parts/scale
 import ./parts/track
 
 pub type Value = track.Value
 pub type Change = track.Change
 pub type Track = track.Track
-pub type Options = chart.Options
-pub type Width = chart.Width
+pub type Options = options.Options
+pub type Width = options.Width
 pub type Scale = scale.Scale
 pub type Positive = scale.Positive
 pub type Charset = glyphs.Charset

@@ -1,0 +1,91 @@
+// Decides where everything in a picture goes, before any of it is written.
+import unicode { display_width }
+import ./history { History }
+import ./layout { Interval, Label, Page }
+import ./options { Options }
+import ./ruler { Slot }
+import ./scale { Scale, Span }
+import ./text { printable }
+import ./trace { Pen, has_upper_tier }
+import ./track { Track }
+import ./zoom
+
+// A track that's ready to be drawn.
+pub data Lane { name: Text, history: History, is_tall: Bool }
+
+// The margin holds the names, and then the word "on" or "off" if any track is a flag.
+pub data Margin { name_width: Int, level_width: Int }
+
+pub type Plan {
+  pub readonly lanes: List<Lane>,
+  pub readonly margin: Margin,
+  pub readonly pen: Pen,
+  pub readonly scale: Scale,
+  pub readonly panels: List<List<Slot>>,
+}
+
+// Returns none if no track has any record.
+pub fn Plan.of(tracks: [Track], options: Options) -> Plan? {
+  histories = tracks.map(track => History(track.changes))
+  moments = history.moments(histories, history.bounds(tracks))
+  lanes = lanes_of(tracks, histories)
+  margin = Margin(lanes, options)
+  width = options.width - margin.name_width - margin.level_width
+  pen = Pen { charset: options.charset, start: try moments.first(), width }
+  intervals = intervals_between(moments, lanes, pen, options.origin)
+  page = Page { width, idle_width: options.idle_width }
+  scale = options.scale else zoom.best_scale(intervals, page)
+  Plan { lanes, margin, pen, scale, panels: arrange(moments, intervals, scale, page) }
+}
+
+fn lanes_of(tracks: [Track], take histories: List<History>) -> List<Lane> {
+  var lanes = List<Lane>()
+  for index, history in take histories {
+    is_tall = has_upper_tier(history)
+    lanes.push(Lane { name: printable(tracks[index].name), history, is_tall })
+  }
+
+  lanes
+}
+
+fn Margin.new(lanes: [Lane], options: Options) -> Margin {
+  // A name that would take over a third of the width gets a line to itself instead.
+  name_widths =
+    (lanes.map(lane => lane.name) + [options.heading()]).map(name => display_width(name))
+  Margin {
+    name_width: name_widths.filter(width => width <= options.width / 3).max() else 0,
+    level_width: if lanes.any(lane => lane.is_tall) { " off ".size } else { 2 },
+  }
+}
+
+// Lists what has to be shown from each moment to the next.
+fn intervals_between(moments: [Int], lanes: [Lane], pen: Pen, origin: Int) -> List<Interval> {
+  var intervals = List.filled_by(moments.size, index => {
+    end = moments.get(index + 1).map(time => elapsed(pen.start, time))
+    time = Label { since: index, room: ruler.time_room(moments[index], origin), ends: true }
+
+    Interval { span: Span { start: elapsed(pen.start, moments[index]), end }, labels: [time] }
+  })
+
+  for lane in lanes {
+    changes = lane.history.changes
+    for n, change in changes {
+      room = pen.label_room(change.value) else continue
+      since = moments.partition_point(time => time < change.at)
+      next = changes.get(n + 1)
+      until = next.map(c => moments.partition_point(time => time < c.at)) else moments.size
+      for index in since..until {
+        intervals[index].labels.push(Label { since, room, ends: index + 1 == until })
+      }
+    }
+  }
+
+  intervals
+}
+
+fn elapsed(start: Int, time: Int) -> u64 { u64(i128(time) - start) }
+
+// Gives each moment a slot in a panel.
+fn arrange(moments: [Int], intervals: [Interval], scale: Scale, page: Page) -> List<List<Slot>> {
+  layout.lay_out(intervals, scale, page).map(panel => ruler.slots(panel, moments, intervals, scale))
+}
