@@ -8,15 +8,18 @@ pub type History { pub readonly changes: List<Change> }
   claim is_in_order(@changes) and has_no_repeats(@changes)
 
 pub fn History.new(recorded: [Change]) -> History {
-  // Whatever order the records came in, no change is lost or made up.
-  claim every i, record in recorded {
-    if is_real_change(recorded, i) { result.changes.has(record) }
-  }
-
-  claim every change in result.changes { recorded.has(change) }
-  claim every time: Int { value_at(result.changes, time) == value_at(recorded, time) }
+  claim result.is_of(recorded)
 
   History { changes: without_repeats(in_order(recorded)) }
+}
+
+// Whatever order the records came in, no change is lost or made up, and the value is always theirs.
+pub spec fn History.is_of(self, recorded: [Change]) -> Bool {
+  (every i, record in recorded {
+    if is_real_change(recorded, i) { @changes.has(record) }
+  })
+    and (every change in @changes { recorded.has(change) })
+    and every time: Int { value_at(@changes, time) == value_at(recorded, time) }
 }
 
 // Sorts the records by time. Those with the same time stay as they were listed.
@@ -137,8 +140,10 @@ pub fn Step.is_change(self) -> Bool { @before != @after or not @brief.is_empty()
 
 // Returns the distinct times at which something changed, in order, along with the `extra` ones.
 pub fn moments(histories: [History], extra: [Int]) -> List<Int> {
-  claim every j in 0..result.size {
-    every i in 0..j { result[i] < result[j] }
+  claim is_rising(result)
+  claim every time in extra { result.has(time) }
+  claim every time in result {
+    extra.has(time) or any history in histories { history.changes.any(change => change.at == time) }
   }
 
   claim every history in histories {
@@ -158,6 +163,8 @@ pub fn moments(histories: [History], extra: [Int]) -> List<Int> {
 // Returns the first and last times that were recorded, if any were. The picture runs between them,
 // even if nothing changed at either.
 pub fn bounds(tracks: [Track]) -> List<Int> {
+  claim result.is_empty() == every track in tracks { track.changes.is_empty() }
+
   times = tracks.flat_map(track => track.changes.map(change => change.at))
   [times.min() else return [], times.max() else return []]
 }
@@ -205,6 +212,12 @@ spec fn latest(records: [Change], time: Int) -> Int? {
     rival
   } else {
     records.size - 1
+  }
+}
+
+pub spec fn is_rising(times: [Int]) -> Bool {
+  every j in 0..times.size {
+    every i in 0..j { times[i] < times[j] }
   }
 }
 

@@ -26,6 +26,14 @@ pub fn lay_out(intervals: [Interval], scale: Scale, page: Page) -> List<Panel> {
   // Each interval is in exactly one panel, and the panels are in order.
   claim ends_at(result) == intervals.size
   claim every p, panel in result { panel.first == ends_at(result[..p]) }
+  claim every index in 0..intervals.size {
+    any panel in result { panel.first <= index < panel.end() }
+  }
+
+  claim every p, panel in result {
+    every earlier in result[..p] { earlier.end() <= panel.first }
+  }
+
   claim every panel in result { is_in_order(panel, page) and has_room(panel, intervals) }
   claim every panel in result { compresses_idle_time(panel, intervals, scale, page) }
   claim terminates
@@ -107,8 +115,10 @@ fn labels_can_fit(intervals: [Interval], page: Page) -> Bool {
 // The index of the first interval that comes after these panels.
 spec fn ends_at(panels: [Panel]) -> Int {
   last = panels.last() else return 0
-  last.first + last.edges.size - 1
+  last.end()
 }
+
+pub spec fn Panel.end(self) -> Int { @first + @edges.size - 1 }
 
 // The panel has at least one moment. Each is to the right of the one before, with a column to spare
 // between them, and the last ends inside the page.

@@ -3,7 +3,7 @@ import unicode { display_width }
 import ./history { History }
 import ./layout { Interval, Label, Page }
 import ./options { Options }
-import ./ruler { Slot }
+import ./ruler { Slot, is_panel }
 import ./scale { Scale, Span }
 import ./text { printable }
 import ./trace { Pen, has_upper_tier }
@@ -23,9 +23,24 @@ pub type Plan {
   pub readonly scale: Scale,
   pub readonly panels: List<List<Slot>>,
 }
+  claim every slots in @panels { is_panel(slots, @pen.width) }
+  claim is_in_time_order(@panels)
+  claim every lane in @lanes {
+    every change in lane.history.changes { has_slot(@panels, change.at) }
+  }
 
 // Returns none if no track has any record.
 pub fn Plan.of(tracks: [Track], options: Options) -> Plan? {
+  claim (result is none) == every track in tracks { track.changes.is_empty() }
+  claim if result is some(plan) {
+    plan.lanes.size == tracks.size
+      and every t, track in tracks { plan.lanes[t].history.is_of(track.changes) }
+  }
+
+  claim if result is some(plan) {
+    plan.margin.name_width + plan.margin.level_width + plan.pen.width == options.width
+  }
+
   histories = tracks.map(track => History(track.changes))
   moments = history.moments(histories, history.bounds(tracks))
   lanes = lanes_of(tracks, histories)
@@ -39,6 +54,8 @@ pub fn Plan.of(tracks: [Track], options: Options) -> Plan? {
 }
 
 fn lanes_of(tracks: [Track], take histories: List<History>) -> List<Lane> {
+  claim result.map(lane => lane.history) == old histories
+
   var lanes = List<Lane>()
   for index, history in take histories {
     is_tall = has_upper_tier(history)
@@ -60,6 +77,8 @@ fn Margin.new(lanes: [Lane], options: Options) -> Margin {
 
 // Lists what has to be shown from each moment to the next.
 fn intervals_between(moments: [Int], lanes: [Lane], pen: Pen, origin: Int) -> List<Interval> {
+  claim result.size == moments.size
+
   var intervals = List.filled_by(moments.size, index => {
     end = moments.get(index + 1).map(time => elapsed(pen.start, time))
     time = Label { since: index, room: ruler.time_room(moments[index], origin), ends: true }
@@ -87,5 +106,27 @@ fn elapsed(start: Int, time: Int) -> u64 { u64(i128(time) - start) }
 
 // Gives each moment a slot in a panel.
 fn arrange(moments: [Int], intervals: [Interval], scale: Scale, page: Page) -> List<List<Slot>> {
+  proved require intervals.size == moments.size and history.is_rising(moments)
+  claim every slots in result { is_panel(slots, page.width) }
+  claim is_in_time_order(result)
+  claim every time in moments { has_slot(result, time) }
+
   layout.lay_out(intervals, scale, page).map(panel => ruler.slots(panel, moments, intervals, scale))
+}
+
+pub spec fn has_slot(panels: [List<Slot>], time: Int) -> Bool {
+  any slots in panels {
+    any slot in slots { slot.time == time }
+  }
+}
+
+// An earlier moment is further left, or in an earlier panel. So no time has two slots.
+pub spec fn is_in_time_order(panels: [List<Slot>]) -> Bool {
+  every p, slots in panels {
+    every n, slot in slots {
+      (every left in slots[..n] { left.time < slot.time }) and every above in panels[..p] {
+        every earlier in above { earlier.time < slot.time }
+      }
+    }
+  }
 }

@@ -56,3 +56,11 @@ pub fn draw_line(slots: [Slot], charset: Charset) -> Text {
 
   row.text
 }
+
+// The slots fill the first columns of this width, side by side, and each has at least two.
+pub spec fn is_panel(slots: [Slot], width: Int) -> Bool {
+  slots.size > 0 and every n, slot in slots {
+    slot.start == (if n == 0 { 0 } else { slots[n - 1].end })
+      and slot.start + 2 <= slot.end <= width
+  }
+}
