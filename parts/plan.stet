@@ -28,6 +28,7 @@ pub type Plan {
   claim every lane in @lanes {
     every change in lane.history.changes { has_slot(@panels, change.at) }
   }
+  claim has_true_fits(@panels, @scale)
 
 // Returns none if no track has any record.
 pub fn Plan.of(tracks: [Track], options: Options) -> Plan? {
@@ -40,6 +41,8 @@ pub fn Plan.of(tracks: [Track], options: Options) -> Plan? {
   claim if result is some(plan) {
     plan.margin.name_width + plan.margin.level_width + plan.pen.width == options.width
   }
+
+  claim if result is some(plan) and options.scale is some(asked) { plan.scale == asked }
 
   histories = tracks.map(track => History(track.changes))
   moments = history.moments(histories, history.bounds(tracks))
@@ -77,7 +80,7 @@ fn Margin.new(lanes: [Lane], options: Options) -> Margin {
 
 // Lists what has to be shown from each moment to the next.
 fn intervals_between(moments: [Int], lanes: [Lane], pen: Pen, origin: Int) -> List<Interval> {
-  claim result.size == moments.size
+  claim has_spans_of(result, moments, pen.start)
 
   var intervals = List.filled_by(moments.size, index => {
     end = moments.get(index + 1).map(time => elapsed(pen.start, time))
@@ -106,12 +109,24 @@ fn elapsed(start: Int, time: Int) -> u64 { u64(i128(time) - start) }
 
 // Gives each moment a slot in a panel.
 fn arrange(moments: [Int], intervals: [Interval], scale: Scale, page: Page) -> List<List<Slot>> {
-  proved require intervals.size == moments.size and history.is_rising(moments)
+  proved require moments.size > 0 and history.is_rising(moments)
+  proved require has_spans_of(intervals, moments, moments[0])
   claim every slots in result { is_panel(slots, page.width) }
   claim is_in_time_order(result)
   claim every time in moments { has_slot(result, time) }
+  claim has_true_fits(result, scale)
 
-  layout.lay_out(intervals, scale, page).map(panel => ruler.slots(panel, moments, intervals, scale))
+  laid_out = layout.lay_out(intervals, scale, page)
+  panels = laid_out.map(panel => ruler.slots(panel, moments, intervals, scale))
+
+  // The next slot is that of the next moment, even across the end of a panel.
+  prove every p, slots in panels {
+    every n in 0..slots.size {
+      time_after(panels, p, n) == moments.get(laid_out[p].first + n + 1)
+    }
+  }
+
+  panels
 }
 
 pub spec fn has_slot(panels: [List<Slot>], time: Int) -> Bool {
@@ -128,5 +143,38 @@ pub spec fn is_in_time_order(panels: [List<Slot>]) -> Bool {
         every earlier in above { earlier.time < slot.time }
       }
     }
+  }
+}
+
+// The time of the slot that follows a panel's nth, whether in that panel or the next.
+pub spec fn time_after(panels: [List<Slot>], p: Int, n: Int) -> Int? {
+  slots = try panels.get(p)
+  next = slots.get(n + 1) else return (try (try panels.get(p + 1)).first()).time
+  next.time
+}
+
+// Each slot's fit says how its width compares with the time up to the next slot. Only the very last
+// is open-ended. A compressed one has four columns or more, so its mark can't hide a value.
+pub spec fn has_true_fits(panels: [List<Slot>], scale: Scale) -> Bool {
+  every p, slots in panels {
+    every n, slot in slots {
+      (slot.fit != :compressed or slot.end - slot.start >= 4)
+        and if time_after(panels, p, n) is some(next) {
+          slot.fit.is_true(scale, next - slot.time, slot.end - slot.start)
+        } else {
+          slot.fit == :open_ended
+        }
+    }
+  }
+}
+
+spec fn has_spans_of(intervals: [Interval], moments: [Int], start: Int) -> Bool {
+  intervals.size == moments.size and every i, interval in intervals {
+    interval.span.start == moments[i] - start
+      and if interval.span.end is some(end) {
+        i + 1 < moments.size and end == moments[i + 1] - start
+      } else {
+        i + 1 == moments.size
+      }
   }
 }

@@ -25,14 +25,7 @@ fn Scale.column(self, elapsed: u64) -> i128 { i128(elapsed) * @columns / @time }
 
 pub fn Span.fit(self, scale: Scale, width: Int) -> Fit {
   claim (result == :open_ended) == (@end is none)
-  claim if @end is some(end) {
-    match result {
-      :to_scale => is_within_a_column(scale, end - @start, width)
-      :widened => width * scale.time > (end - @start) * scale.columns
-      :compressed => width * scale.time < (end - @start) * scale.columns
-      :open_ended => false
-    }
-  }
+  claim if @end is some(end) { result.is_true(scale, end - @start, width) }
 
   true_width = @true_width(scale) else return :open_ended
   if width > true_width { :widened } else if width < true_width { :compressed } else { :to_scale }
@@ -44,6 +37,12 @@ pub spec fn Span.exact_width(self, scale: Scale) -> Int? {
 
 spec fn exact_column(scale: Scale, elapsed: Int) -> Int { elapsed * scale.columns / scale.time }
 
-spec fn is_within_a_column(scale: Scale, duration: Int, width: Int) -> Bool {
-  (width - 1) * scale.time < duration * scale.columns < (width + 1) * scale.time
+// An interval that's called to scale is right to within a column. Any other is off the way it says.
+pub spec fn Fit.is_true(self, scale: Scale, duration: Int, width: Int) -> Bool {
+  match self {
+    :to_scale => (width - 1) * scale.time < duration * scale.columns < (width + 1) * scale.time
+    :widened => width * scale.time > duration * scale.columns
+    :compressed => width * scale.time < duration * scale.columns
+    :open_ended => false
+  }
 }
