@@ -1,6 +1,6 @@
 // Decides where everything in a picture goes, before any of it is written.
 import unicode { display_width }
-import ./history { History }
+import ./history { History, value_at }
 import ./layout { Interval, Label, Page }
 import ./options { Options }
 import ./ruler { Slot, is_panel }
@@ -43,6 +43,7 @@ pub fn Plan.of(tracks: [Track], options: Options) -> Plan? {
   }
 
   claim if result is some(plan) and options.scale is some(asked) { plan.scale == asked }
+  claim if result is some(plan) { plan.compresses_idle_time(options) }
 
   histories = tracks.map(track => History(track.changes))
   moments = history.moments(histories, history.bounds(tracks))
@@ -53,6 +54,10 @@ pub fn Plan.of(tracks: [Track], options: Options) -> Plan? {
   intervals = intervals_between(moments, lanes, pen, options.origin)
   page = Page { width, idle_width: options.idle_width }
   scale = options.scale else zoom.best_scale(intervals, page)
+  prove every i, interval in intervals {
+    needs_room(layout.widest_room(interval.labels), moments[i], lanes, pen, options.origin)
+  }
+
   Plan { lanes, margin, pen, scale, panels: arrange(moments, intervals, scale, page) }
 }
 
@@ -80,7 +85,9 @@ fn Margin.new(lanes: [Lane], options: Options) -> Margin {
 
 // Lists what has to be shown from each moment to the next.
 fn intervals_between(moments: [Int], lanes: [Lane], pen: Pen, origin: Int) -> List<Interval> {
+  proved require history.is_rising(moments)
   claim has_spans_of(result, moments, pen.start)
+  claim asks_only_for_labels(result, moments, lanes, pen, origin)
 
   var intervals = List.filled_by(moments.size, index => {
     end = moments.get(index + 1).map(time => elapsed(pen.start, time))
@@ -90,13 +97,23 @@ fn intervals_between(moments: [Int], lanes: [Lane], pen: Pen, origin: Int) -> Li
   })
 
   for lane in lanes {
+    invariant has_spans_of(intervals, moments, pen.start)
+    invariant asks_only_for_labels(intervals, moments, lanes, pen, origin)
+
     changes = lane.history.changes
     for n, change in changes {
+      invariant has_spans_of(intervals, moments, pen.start)
+      invariant asks_only_for_labels(intervals, moments, lanes, pen, origin)
+
       room = pen.label_room(change.value) else continue
       since = moments.partition_point(time => time < change.at)
       next = changes.get(n + 1)
       until = next.map(c => moments.partition_point(time => time < c.at)) else moments.size
       for index in since..until {
+        invariant has_spans_of(intervals, moments, pen.start)
+        invariant asks_only_for_labels(intervals, moments, lanes, pen, origin)
+
+        prove value_at(changes, moments[index]) == change.value
         intervals[index].labels.push(Label { since, room, ends: index + 1 == until })
       }
     }
@@ -115,6 +132,21 @@ fn arrange(moments: [Int], intervals: [Interval], scale: Scale, page: Page) -> L
   claim is_in_time_order(result)
   claim every time in moments { has_slot(result, time) }
   claim has_true_fits(result, scale)
+  claim every p, slots in result {
+    every n, slot in slots {
+      if time_after(result, p, n) is some(next) {
+        any i, interval in intervals {
+          slot.time == moments[i]
+            and is_cut_if_idle(
+              slot,
+              scale.columns_between(slot.time - moments[0], next - moments[0]),
+              page,
+              layout.widest_room(interval.labels),
+            )
+        }
+      }
+    }
+  }
 
   laid_out = layout.lay_out(intervals, scale, page)
   panels = laid_out.map(panel => ruler.slots(panel, moments, intervals, scale))
@@ -176,5 +208,49 @@ spec fn has_spans_of(intervals: [Interval], moments: [Int], start: Int) -> Bool 
       } else {
         i + 1 == moments.size
       }
+  }
+}
+
+// Every slot but the last is cut if it's idle, to suit its time or one of its labels.
+pub spec fn Plan.compresses_idle_time(self, options: Options) -> Bool {
+  every p, slots in @panels {
+    every n, slot in slots {
+      if time_after(@panels, p, n) is some(next) {
+        width = slot.end - slot.start
+        true_width = @scale.columns_between(slot.time - @pen.start, next - @pen.start)
+        (slot.fit == :compressed) == (width < true_width)
+          and if true_width > options.idle_width or true_width > @pen.width {
+            needs_room(width - 2, slot.time, @lanes, @pen, options.origin)
+          } else {
+            width >= true_width
+          }
+      }
+    }
+  }
+}
+
+spec fn is_cut_if_idle(slot: Slot, true_width: Int, page: Page, room: Int) -> Bool {
+  width = slot.end - slot.start
+  is_idle = true_width > page.idle_width or true_width > page.width
+  (slot.fit == :compressed) == (width < true_width)
+    and if is_idle { width <= room + 2 } else { width >= true_width }
+}
+
+// The time, or the label of a track's value at that time, takes at least this many columns.
+spec fn needs_room(room: Int, time: Int, lanes: [Lane], pen: Pen, origin: Int) -> Bool {
+  room <= signed_decimal(time - origin).size + 1 or any lane in lanes {
+    pen.label_room(value_at(lane.history.changes, time)) is some(needed) and room <= needed
+  }
+}
+
+spec fn asks_only_for_labels(
+  intervals: [Interval],
+  moments: [Int],
+  lanes: [Lane],
+  pen: Pen,
+  origin: Int,
+) -> Bool {
+  intervals.size == moments.size and every i, interval in intervals {
+    every label in interval.labels { needs_room(label.room, moments[i], lanes, pen, origin) }
   }
 }

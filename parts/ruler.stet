@@ -31,7 +31,11 @@ pub fn Slot.finish(self, edit row: Row, stroke: Glyph, charset: Charset) {
 
 pub fn time_label(time: Int, origin: Int) -> Text { (i128(time) - origin).text() }
 
-pub fn time_room(time: Int, origin: Int) -> Size { time_label(time, origin).size + 1 }
+pub fn time_room(time: Int, origin: Int) -> Size {
+  claim result == signed_decimal(time - origin).size + 1
+
+  time_label(time, origin).size + 1
+}
 
 pub fn draw_times(slots: [Slot], origin: Int) -> Text {
   var row = Row()

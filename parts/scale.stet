@@ -26,16 +26,17 @@ fn Scale.column(self, elapsed: u64) -> i128 { i128(elapsed) * @columns / @time }
 pub fn Span.fit(self, scale: Scale, width: Int) -> Fit {
   claim (result == :open_ended) == (@end is none)
   claim if @end is some(end) { result.is_true(scale, end - @start, width) }
+  claim if @exact_width(scale) is some(exact) { (result == :compressed) == (width < exact) }
 
   true_width = @true_width(scale) else return :open_ended
   if width > true_width { :widened } else if width < true_width { :compressed } else { :to_scale }
 }
 
-pub spec fn Span.exact_width(self, scale: Scale) -> Int? {
-  exact_column(scale, try @end) - exact_column(scale, @start)
-}
+pub spec fn Span.exact_width(self, scale: Scale) -> Int? { scale.columns_between(@start, try @end) }
 
-spec fn exact_column(scale: Scale, elapsed: Int) -> Int { elapsed * scale.columns / scale.time }
+pub spec fn Scale.columns_between(self, start: Int, end: Int) -> Int {
+  end * @columns / @time - start * @columns / @time
+}
 
 // An interval that's called to scale is right to within a column. Any other is off the way it says.
 pub spec fn Fit.is_true(self, scale: Scale, duration: Int, width: Int) -> Bool {
