@@ -25,9 +25,9 @@ pub fn draw(tracks: [Track], options: Options) -> Text {
 
 fn Chart.add_panel(self, edit picture: Text, slots: [Slot]) {
   @add_row(edit picture, @options.heading(), "", ruler.draw_times(slots, @options.origin))
-  @add_row(edit picture, "", "", ruler.draw_line(slots, @options.charset))
+  @add_row(edit picture, "", "", ruler.draw_line(slots, @options.charset).text)
   for lane in @plan.lanes {
-    lower = @plan.pen.draw(lane.history, slots, :lower)
+    lower = @plan.pen.draw(lane.history, slots, :lower).text
     if not lane.is_tall {
       @add_row(edit picture, lane.name, "", lower)
       continue
@@ -35,7 +35,7 @@ fn Chart.add_panel(self, edit picture: Text, slots: [Slot]) {
 
     // A line that stays level doesn't show whether it's high or low, so the margin says.
     value = lane.history.step_at(slots[0].time).after
-    upper = @plan.pen.draw(lane.history, slots, :upper)
+    upper = @plan.pen.draw(lane.history, slots, :upper).text
     @add_row(edit picture, lane.name, if value == :on { "on " } else { "" }, upper)
     @add_row(edit picture, "", if value == :off { "off " } else { "" }, lower)
   }

@@ -122,14 +122,14 @@ pub spec fn Panel.end(self) -> Int { @first + @edges.size - 1 }
 
 // The panel has at least one moment. Each is to the right of the one before, with a column to spare
 // between them, and the last ends inside the page.
-spec fn is_in_order(panel: Panel, page: Page) -> Bool {
+pub spec fn is_in_order(panel: Panel, page: Page) -> Bool {
   panel.edges.size >= 2
     and panel.edges[0] == 0
     and panel.edges[panel.edges.size - 1] <= page.width
     and every n in 1..panel.edges.size { panel.edges[n] >= panel.edges[n - 1] + 2 }
 }
 
-spec fn compresses_idle_time(
+pub spec fn compresses_idle_time(
   panel: Panel,
   intervals: [Interval],
   scale: Scale,

@@ -1,4 +1,6 @@
 // Decides where everything in a picture goes, before any of it is written.
+part plan_lemmas
+
 import unicode { display_width }
 import ./history { History, value_at }
 import ./layout { Interval, Label, Page }
@@ -151,6 +153,10 @@ fn arrange(moments: [Int], intervals: [Interval], scale: Scale, page: Page) -> L
   laid_out = layout.lay_out(intervals, scale, page)
   panels = laid_out.map(panel => ruler.slots(panel, moments, intervals, scale))
 
+  prove every p, slots in panels { is_panel(slots, page.width) } by {
+    slots_fill_panel(slots, laid_out[p], moments, intervals, scale, page)
+  }
+
   // The next slot is that of the next moment, even across the end of a panel.
   prove every p, slots in panels {
     every n in 0..slots.size {
@@ -186,16 +192,15 @@ pub spec fn time_after(panels: [List<Slot>], p: Int, n: Int) -> Int? {
 }
 
 // Each slot's fit says how its width compares with the time up to the next slot. Only the very last
-// is open-ended. A compressed one has four columns or more, so its mark can't hide a value.
+// is open-ended.
 pub spec fn has_true_fits(panels: [List<Slot>], scale: Scale) -> Bool {
   every p, slots in panels {
     every n, slot in slots {
-      (slot.fit != :compressed or slot.end - slot.start >= 4)
-        and if time_after(panels, p, n) is some(next) {
-          slot.fit.is_true(scale, next - slot.time, slot.end - slot.start)
-        } else {
-          slot.fit == :open_ended
-        }
+      if time_after(panels, p, n) is some(next) {
+        slot.fit.is_true(scale, next - slot.time, slot.end - slot.start)
+      } else {
+        slot.fit == :open_ended
+      }
     }
   }
 }

@@ -2,6 +2,7 @@
 import ./glyphs { Charset, Glyph }
 import ./layout { Interval, Panel }
 import ./scale { Fit, Scale }
+import ./strip { Cell, Strip }
 import ./text { Row }
 
 // A moment in its panel. It's drawn at `start`, and the values that it led to are drawn up to
@@ -10,6 +11,8 @@ pub data Slot { time: Int, start: Int, end: Int, fit: Fit }
 
 // The fit comes from the columns that an interval ended up with, whatever the reason for them.
 pub fn slots(panel: Panel, moments: [Int], intervals: [Interval], scale: Scale) -> List<Slot> {
+  claim are_slots_of(result, panel, moments, intervals, scale)
+
   List.filled_by(panel.edges.size - 1, n => {
     start = panel.edges[n]
     end = panel.edges[n + 1]
@@ -18,15 +21,9 @@ pub fn slots(panel: Panel, moments: [Int], intervals: [Interval], scale: Scale) 
   })
 }
 
-// Fills the rest of a slot with a stroke, and cuts that with the gap mark if time is compressed.
-pub fn Slot.finish(self, edit row: Row, stroke: Glyph, charset: Charset) {
-  gap_column = max(@start + 1, @end - 2)
-  if @fit == :compressed and row.columns <= gap_column {
-    row.fill_to(gap_column, stroke.text(charset))
-    row.write(Glyph.gap.text(charset))
-  }
-
-  row.fill_to(@end, stroke.text(charset))
+// What a stroke looks like in one of a slot's columns. The gap mark cuts it if time is compressed.
+pub fn Slot.glyph_at(self, column: Int, stroke: Glyph) -> Glyph {
+  if @fit == :compressed and column == max(@start + 1, @end - 2) { :gap } else { stroke }
 }
 
 pub fn time_label(time: Int, origin: Int) -> Text { (i128(time) - origin).text() }
@@ -47,24 +44,83 @@ pub fn draw_times(slots: [Slot], origin: Int) -> Text {
   row.text
 }
 
-pub fn draw_line(slots: [Slot], charset: Charset) -> Text {
-  var row = Row()
-  for slot in slots {
-    row.write(Glyph.tick.text(charset))
-    match slot.fit {
-      :to_scale | :compressed => slot.finish(edit row, :line, charset)
-      :widened => slot.finish(edit row, :widened, charset)
-      :open_ended => {}
+pub fn draw_line(slots: [Slot], charset: Charset) -> Strip {
+  claim if is_row(slots) {
+    every slot in slots { is_marked(slot, result.cells) }
+  }
+
+  var line = Strip(charset)
+  for done, slot in slots {
+    invariant if is_row(slots) { is_drawn_up_to(line.cells, slots[..done]) }
+
+    for column in slot.start..slot.ruler_end() {
+      invariant if is_row(slots) {
+        line.columns == column
+          and is_drawn_up_to(line.cells[..slot.start], slots[..done])
+          and every c in slot.start..column { line.cells[c].glyph == slot.ruler_glyph(c) }
+      }
+
+      line.put(slot.ruler_glyph(column))
     }
   }
 
-  row.text
+  line
 }
 
-// The slots fill the first columns of this width, side by side, and each has at least two.
-pub spec fn is_panel(slots: [Slot], width: Int) -> Bool {
-  slots.size > 0 and every n, slot in slots {
-    slot.start == (if n == 0 { 0 } else { slots[n - 1].end })
-      and slot.start + 2 <= slot.end <= width
+// The ruler stops at the last moment's tick.
+fn Slot.ruler_end(self) -> Int {
+  if @fit == :open_ended { @start + 1 } else { @end }
+}
+
+fn Slot.ruler_glyph(self, column: Int) -> Glyph {
+  if column == @start { return :tick }
+  @glyph_at(column, if @fit == :widened { :widened } else { :line })
+}
+
+// The slots have the panel's columns, and its moments' times.
+pub spec fn are_slots_of(
+  slots: [Slot],
+  panel: Panel,
+  moments: [Int],
+  intervals: [Interval],
+  scale: Scale,
+) -> Bool {
+  opaque
+  slots.size == panel.edges.size - 1 and every n, slot in slots {
+    slot.start == panel.edges[n]
+      and slot.end == panel.edges[n + 1]
+      and moments.get(panel.first + n) == slot.time
+      and intervals.get(panel.first + n) is some(interval)
+      and interval.span.has_fit(slot.fit, scale, slot.end - slot.start)
   }
+}
+
+// The slot has a tick in its first column and in no other. It has the gap mark just if it's
+// compressed, and dots just if it's widened.
+pub spec fn is_marked(slot: Slot, line: [Cell]) -> Bool {
+  end = if slot.fit == :open_ended { slot.start + 1 } else { slot.end }
+  0 <= slot.start < end <= line.size
+    and (every column in slot.start..end {
+      (line[column].glyph == :tick) == (column == slot.start)
+    })
+    and (any column in slot.start..end { line[column].glyph == :gap }) == (slot.fit == :compressed)
+    and (any column in slot.start..end { line[column].glyph == :widened }) == (slot.fit == :widened)
+}
+
+spec fn is_drawn_up_to(line: [Cell], slots: [Slot]) -> Bool {
+  line.size == (slots.last()?.ruler_end() else 0) and every slot in slots { is_marked(slot, line) }
+}
+
+// The slots lie side by side from column 0, and only the last can be open-ended. Each has at least
+// two columns, and a compressed one has four, so that its mark can't hide a value.
+pub spec fn is_row(slots: [Slot]) -> Bool {
+  every n, slot in slots {
+    slot.start == (if n == 0 { 0 } else { slots[n - 1].end })
+      and slot.end - slot.start >= (if slot.fit == :compressed { 4 } else { 2 })
+      and (slot.fit != :open_ended or n + 1 == slots.size)
+  }
+}
+
+pub spec fn is_panel(slots: [Slot], width: Int) -> Bool {
+  slots.size > 0 and is_row(slots) and every slot in slots { slot.end <= width }
 }

@@ -24,9 +24,7 @@ pub fn Span.true_width(self, scale: Scale) -> i128? {
 fn Scale.column(self, elapsed: u64) -> i128 { i128(elapsed) * @columns / @time }
 
 pub fn Span.fit(self, scale: Scale, width: Int) -> Fit {
-  claim (result == :open_ended) == (@end is none)
-  claim if @end is some(end) { result.is_true(scale, end - @start, width) }
-  claim if @exact_width(scale) is some(exact) { (result == :compressed) == (width < exact) }
+  claim @has_fit(result, scale, width)
 
   true_width = @true_width(scale) else return :open_ended
   if width > true_width { :widened } else if width < true_width { :compressed } else { :to_scale }
@@ -35,11 +33,19 @@ pub fn Span.fit(self, scale: Scale, width: Int) -> Fit {
 pub spec fn Span.exact_width(self, scale: Scale) -> Int? { scale.columns_between(@start, try @end) }
 
 pub spec fn Scale.columns_between(self, start: Int, end: Int) -> Int {
+  opaque
   end * @columns / @time - start * @columns / @time
+}
+
+pub spec fn Span.has_fit(self, fit: Fit, scale: Scale, width: Int) -> Bool {
+  end = @end else return fit == :open_ended
+  fit.is_true(scale, end - @start, width)
+    and (fit == :compressed) == (width < scale.columns_between(@start, end))
 }
 
 // An interval that's called to scale is right to within a column. Any other is off the way it says.
 pub spec fn Fit.is_true(self, scale: Scale, duration: Int, width: Int) -> Bool {
+  opaque
   match self {
     :to_scale => (width - 1) * scale.time < duration * scale.columns < (width + 1) * scale.time
     :widened => width * scale.time > duration * scale.columns

@@ -3,7 +3,8 @@ import unicode
 import ./glyphs { Charset, Glyph }
 import ./history { History, Step }
 import ./ruler { Slot }
-import ./text { Row, printable }
+import ./strip { Strip }
+import ./text { printable }
 import ./track { Value }
 
 // Every track has a lower row. One that's ever on or off has an upper row too.
@@ -37,20 +38,25 @@ fn Pen.label(self, value: Value) -> Text? {
   unicode.truncate(printable(label), @width - label_margin, Glyph.ellipsis.text(@charset))
 }
 
-pub fn Pen.draw(self, history: History, slots: [Slot], tier: Tier) -> Text {
-  var row = Row()
+pub fn Pen.draw(self, history: History, slots: [Slot], tier: Tier) -> Strip {
+  var row = Strip(@charset)
   for slot in slots {
     step = history.step_at(slot.time)
     if writes_value(slot, step) {
       if row.columns != slot.start { panic("the layout leaves room for each label") }
-      row.write(opening(step, tier, is_first: slot.time == @start).text(@charset))
-      if tier == :lower and @label(step.after) is some(label) { row.write(" {label} ") }
+      glyph = opening(step, tier, is_first: slot.time == @start)
+      if tier == :lower and @label(step.after) is some(label) {
+        row.put_labeled(glyph, label)
+      } else {
+        row.put(glyph)
+      }
     }
 
-    slot.finish(edit row, stroke(step.after, tier), @charset)
+    level = stroke(step.after, tier)
+    for column in row.columns..slot.end { row.put(slot.glyph_at(column, level)) }
   }
 
-  row.text
+  row
 }
 
 // Spells out what a slot has no room to show: values that lasted no time, or a shortened label.

@@ -7,7 +7,7 @@ fn drawn(values: [(Int, Value)], from: Int, to: Int, charset: Charset = :unicode
   })
 
   history = History(Track("", values).changes)
-  Tier.all.map(tier => Pen { charset, start: 0, width: 30 }.draw(history, slots, tier))
+  Tier.all.map(tier => Pen { charset, start: 0, width: 30 }.draw(history, slots, tier).text)
 }
 
 test "a flag is a stepped line" {
@@ -57,6 +57,6 @@ test "a pulse that lasts no time is marked" {
 test "a gap is marked on a trace, unless a label is in the way" {
   slots = [Slot { time: 0, start: 0, end: 7, fit: :compressed }]
   pen = Pen { charset: :unicode, start: 0, width: 30 }
-  expect pen.draw(History(Track("", [(0, :state("ab"))]).changes), slots, :lower) == "═ ab ≈═"
-  expect pen.draw(History(Track("", [(0, :state("abc"))]).changes), slots, :lower) == "═ abc ═"
+  expect pen.draw(History(Track("", [(0, :state("ab"))]).changes), slots, :lower).text == "═ ab ≈═"
+  expect pen.draw(History(Track("", [(0, :state("abc"))]).changes), slots, :lower).text == "═ abc ═"
 }
