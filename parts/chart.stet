@@ -24,6 +24,8 @@ pub fn draw(tracks: [Track], options: Options) -> Text {
 }
 
 fn Chart.add_panel(self, edit picture: Text, slots: [Slot]) {
+  proved require @plan.panels.has(slots)
+
   @add_row(edit picture, @options.heading(), "", ruler.draw_times(slots, @options.origin))
   @add_row(edit picture, "", "", ruler.draw_line(slots, @options.charset).text)
   for lane in @plan.lanes {

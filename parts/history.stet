@@ -123,6 +123,9 @@ pub fn History.step_at(self, time: Int) -> Step {
     }
   }
 
+  claim result.brief.is_empty()
+    != any i in 1..@changes.size { @changes[i - 1].at == time and @changes[i].at == time }
+
   // Every value that it took is there, however briefly it lasted.
   claim every change in @changes {
     if change.at == time {

@@ -45,20 +45,16 @@ pub fn draw_times(slots: [Slot], origin: Int) -> Text {
 }
 
 pub fn draw_line(slots: [Slot], charset: Charset) -> Strip {
-  claim if is_row(slots) {
-    every slot in slots { is_marked(slot, result.cells) }
-  }
+  proved require is_row(slots)
+  claim every slot in slots { is_marked(slot, result.cells) }
 
   var line = Strip(charset)
   for done, slot in slots {
-    invariant if is_row(slots) { is_drawn_up_to(line.cells, slots[..done]) }
+    invariant is_drawn_up_to(line.cells, slots[..done])
 
     for column in slot.start..slot.ruler_end() {
-      invariant if is_row(slots) {
-        line.columns == column
-          and is_drawn_up_to(line.cells[..slot.start], slots[..done])
-          and every c in slot.start..column { line.cells[c].glyph == slot.ruler_glyph(c) }
-      }
+      invariant line.columns == column and is_drawn_up_to(line.cells[..slot.start], slots[..done])
+      invariant every c in slot.start..column { line.cells[c].glyph == slot.ruler_glyph(c) }
 
       line.put(slot.ruler_glyph(column))
     }

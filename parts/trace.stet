@@ -1,9 +1,9 @@
 // Draws one track across one panel.
 import unicode
 import ./glyphs { Charset, Glyph }
-import ./history { History, Step }
-import ./ruler { Slot }
-import ./strip { Strip }
+import ./history { History, Step, value_at }
+import ./ruler { Slot, is_row }
+import ./strip { Cell, Strip }
 import ./text { printable }
 import ./track { Value }
 
@@ -39,8 +39,19 @@ fn Pen.label(self, value: Value) -> Text? {
 }
 
 pub fn Pen.draw(self, history: History, slots: [Slot], tier: Tier) -> Strip {
+  proved require is_row(slots) and skips_no_change(slots, history)
+  claim every slot in slots { @shows(result.cells, history, slot, tier) }
+
   var row = Strip(@charset)
-  for slot in slots {
+  for done, slot in slots {
+    invariant every drawn in slots[..done] { @shows(row.cells, history, drawn, tier) }
+    invariant if slots[..done].last() is some(last) {
+      is_label_or_nothing(row.cells, last.end, value_at(history.changes, last.time), tier)
+    } else {
+      row.columns == 0
+    }
+
+    spec before = row.cells
     step = history.step_at(slot.time)
     if writes_value(slot, step) {
       if row.columns != slot.start { panic("the layout leaves room for each label") }
@@ -53,7 +64,17 @@ pub fn Pen.draw(self, history: History, slots: [Slot], tier: Tier) -> Strip {
     }
 
     level = stroke(step.after, tier)
-    for column in row.columns..slot.end { row.put(slot.glyph_at(column, level)) }
+    spec opened = row.cells
+    for column in row.columns..slot.end {
+      invariant row.cells
+        == opened + range_list(opened.size, column)
+          .map(c => Cell { glyph: slot.glyph_at(c, level), label: none })
+
+      row.put(slot.glyph_at(column, level))
+    }
+
+    prove before.is_prefix_of(row.cells)
+    prove @shows(row.cells, history, slot, tier)
   }
 
   row
@@ -100,6 +121,13 @@ table stroke(value: Value, tier: Tier) -> Glyph {
   _         | _      => :blank
 }
 
+// Two values look the same only if both are states, and then their labels tell them apart.
+claim every a: Value, b: Value {
+  if stroke(a, :upper) == stroke(b, :upper) and stroke(a, :lower) == stroke(b, :lower) {
+    a == b or (a is :state(_) and b is :state(_))
+  }
+}
+
 // Joins the strokes on either side of a change.
 table edge(tier: Tier, left: Glyph, right: Glyph) -> Glyph {
   _      | :band | :band => :band_change
@@ -110,4 +138,53 @@ table edge(tier: Tier, left: Glyph, right: Glyph) -> Glyph {
   :lower | :line | _     => :rise_bottom
   :lower | _     | :line => :fall_bottom
   _      | _     | _     => :edge
+}
+
+// What a reader can rely on, in one slot of one of a track's rows.
+pub spec fn Pen.shows(self, row: [Cell], history: History, slot: Slot, tier: Tier) -> Bool {
+  if not 0 <= slot.start < slot.end <= row.size { return false }
+  first = row[slot.start]
+  changes = history.changes
+  value = value_at(changes, slot.time)
+  has_changed = changes.any(change => change.at == slot.time)
+  has_flickered = any i in 1..changes.size {
+    changes[i - 1].at == slot.time and changes[i].at == slot.time
+  }
+
+  // A change has an edge in the slot's first column, unless it's what the picture opens with.
+  has_edges = is_edge(first) == (has_flickered or (has_changed and slot.time != @start))
+    and (first.glyph == :flicker) == has_flickered
+    and every column in slot.start + 1..slot.end { not is_edge(row[column]) }
+
+  // A label is written when it changes and when a panel begins. Any other value is in the slot's
+  // last column, which no mark or label covers.
+  has_value = if tier == :lower and value is :state(_) {
+    (slot.start != 0 and not has_changed) or first.label == @label(value)
+  } else {
+    row[slot.end - 1].glyph == stroke(value, tier)
+  }
+
+  has_edges and has_value
+}
+
+spec fn is_edge(cell: Cell) -> Bool {
+  cell.glyph is some(
+    :edge | :rise_top | :rise_bottom | :fall_top | :fall_bottom | :band_start | :band_change
+      | :band_end | :flicker
+  )
+}
+
+// The slots are in order of time, and the track doesn't change between one and the next.
+pub spec fn skips_no_change(slots: [Slot], history: History) -> Bool {
+  every n in 1..slots.size {
+    slots[n - 1].time < slots[n].time
+      and every change in history.changes { not slots[n - 1].time < change.at < slots[n].time }
+  }
+}
+
+// The row reaches this column, and only this value's label can run past it.
+spec fn is_label_or_nothing(row: [Cell], column: Int, value: Value, tier: Tier) -> Bool {
+  0 <= column <= row.size
+    and (row.size == column or (tier == :lower and value is :state(_)))
+    and every c in column..row.size { row[c].glyph is none }
 }
