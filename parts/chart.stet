@@ -1,49 +1,82 @@
 // Writes a planned picture: the tracks' names on the left, and the ruler and traces beside them.
+part chart_lemmas
+
 import unicode { display_width }
 import ./legend { Legend }
 import ./options { Options }
-import ./plan { Plan }
-import ./ruler { Slot }
+import ./plan { Lane, Plan }
+import ./ruler { Slot, is_marked }
+import ./strip { Strip }
 import ./text { printable, wrap }
+import ./trace { Tier }
 import ./track { Track }
 
 type Chart { plan: Plan, options: Options }
 
 pub fn draw(tracks: [Track], options: Options) -> Text {
+  claim if Plan.of(tracks, options) is some(plan) { has_panels(result.bytes, plan, plan.panels) }
+
   plan = Plan.of(tracks, options) else return ""
   chart = Chart { plan, options }
   var picture = ""
   for index, slots in chart.plan.panels {
+    invariant has_panels(picture.bytes, chart.plan, chart.plan.panels[..index])
+
+    spec before = picture.bytes
     if index > 0 { picture.add("\n") }
-    chart.add_panel(edit picture, slots)
+    panel = chart.panel(slots)
+    picture.add(panel)
+    spec drawn = picture.bytes
+    proof one_more_panel(before, drawn, panel.bytes, chart.plan, chart.plan.panels[..index + 1])
     chart.add_notes(edit picture, slots)
+    proof panels_stay(drawn, picture.bytes, chart.plan, chart.plan.panels[..index + 1])
   }
 
+  spec drawn = picture.bytes
   chart.add_legend(edit picture)
+  proof panels_stay(drawn, picture.bytes, chart.plan, chart.plan.panels)
   picture
 }
 
-fn Chart.add_panel(self, edit picture: Text, slots: [Slot]) {
+fn Chart.panel(self, slots: [Slot]) -> Text {
   proved require @plan.panels.has(slots)
+  claim is_panel_text(result.bytes, @plan, slots)
 
-  @add_row(edit picture, @options.heading(), "", ruler.draw_times(slots, @options.origin))
-  @add_row(edit picture, "", "", ruler.draw_line(slots, @options.charset).text)
-  for lane in @plan.lanes {
-    lower = @plan.pen.draw(lane.history, slots, :lower).text
-    if not lane.is_tall {
-      @add_row(edit picture, lane.name, "", lower)
-      continue
-    }
+  var text = ""
+  @add_row(edit text, @options.heading(), "", ruler.draw_times(slots, @options.origin))
+  line = ruler.draw_line(slots, @options.charset)
+  @add_row(edit text, "", "", line.text)
+  for done, lane in @plan.lanes {
+    invariant has_row(text.bytes, line.text)
+    invariant every drawn in @plan.lanes[..done] { has_lane(text.bytes, @plan, drawn, slots) }
 
-    // A line that stays level doesn't show whether it's high or low, so the margin says.
-    value = lane.history.step_at(slots[0].time).after
-    upper = @plan.pen.draw(lane.history, slots, :upper).text
-    @add_row(edit picture, lane.name, if value == :on { "on " } else { "" }, upper)
-    @add_row(edit picture, "", if value == :off { "off " } else { "" }, lower)
+    spec before = text.bytes
+    @add_lane(edit text, lane, slots)
+    proof rows_stay(before, text.bytes)
   }
+
+  text
+}
+
+fn Chart.add_lane(self, edit text: Text, lane: Lane, slots: [Slot]) {
+  proved require @plan.panels.has(slots) and @plan.lanes.has(lane)
+  claim (old text).bytes.is_prefix_of(text.bytes) and has_lane(text.bytes, @plan, lane, slots)
+
+  lower = @plan.pen.draw(lane.history, slots, :lower)
+  if not lane.is_tall { return @add_row(edit text, lane.name, "", lower.text) }
+
+  // A line that stays level doesn't show whether it's high or low, so the margin says.
+  value = lane.history.step_at(slots[0].time).after
+  upper = @plan.pen.draw(lane.history, slots, :upper)
+  @add_row(edit text, lane.name, if value == :on { "on " } else { "" }, upper.text)
+  spec before = text.bytes
+  @add_row(edit text, "", if value == :off { "off " } else { "" }, lower.text)
+  proof rows_stay(before, text.bytes)
 }
 
 fn Chart.add_notes(self, edit picture: Text, slots: [Slot]) {
+  claim (old picture).bytes.is_prefix_of(picture.bytes)
+
   for slot in slots {
     for lane in @plan.lanes {
       note = @plan.pen.note(lane.history, slot) else continue
@@ -54,6 +87,8 @@ fn Chart.add_notes(self, edit picture: Text, slots: [Slot]) {
 }
 
 fn Chart.add_legend(self, edit picture: Text) {
+  claim (old picture).bytes.is_prefix_of(picture.bytes)
+
   fits = Set.of(@plan.panels.flat_map(slots => slots.map(slot => slot.fit)))
   has_unknown = @plan.lanes.any(lane => @plan.pen.draws_shade(lane.history))
   unit = printable(@options.unit)
@@ -69,19 +104,71 @@ fn Chart.add_legend(self, edit picture: Text) {
 }
 
 fn Chart.add_row(self, edit picture: Text, name: Str, level: Str, drawing: Str) {
+  claim (old picture).bytes.is_prefix_of(picture.bytes) and has_row(picture.bytes, drawing)
+
   name_fits = display_width(name) <= @plan.margin.name_width
   if not name_fits { @add_wrapped(edit picture, name) }
   var line = unicode.pad_end(if name_fits { name } else { "" }, @plan.margin.name_width)
   line.add(level.pad_start(@plan.margin.level_width))
   line.add(drawing)
+  spec before = picture.bytes
   add_line(edit picture, line)
+  prove line.trim_end().ends_with(drawing.trim_end())
+  prove appears_at(
+    picture.bytes,
+    drawing.trim_end().bytes + ['\n'],
+    picture.size - drawing.trim_end().size - 1,
+  )
 }
 
 fn Chart.add_wrapped(self, edit picture: Text, words: Str) {
+  claim (old picture).bytes.is_prefix_of(picture.bytes)
+
   for line in wrap(words, @options.width) { add_line(edit picture, line) }
 }
 
 fn add_line(edit picture: Text, line: Str) {
   picture.add(line.trim_end())
   picture.push('\n')
+}
+
+// Each of the panels is somewhere in the picture, below the one before it.
+pub spec fn has_panels(picture: [u8], plan: Plan, panels: [List<Slot>]) -> Bool {
+  last = panels.last() else return true
+  any end in 0..=picture.size {
+    any start in 0..=end {
+      is_panel_text(picture[start..end], plan, last)
+        and has_panels(picture[..start], plan, panels[..panels.size - 1])
+    }
+  }
+}
+
+// The text has a ruler with the slots' marks, and a trace of every track across them.
+pub spec fn is_panel_text(text: [u8], plan: Plan, slots: [Slot]) -> Bool {
+  opaque
+  has_ruler(text, slots) and every lane in plan.lanes { has_lane(text, plan, lane, slots) }
+}
+
+pub spec fn has_ruler(text: [u8], slots: [Slot]) -> Bool {
+  any line: Strip {
+    has_row(text, line.text) and every slot in slots { is_marked(slot, line.cells) }
+  }
+}
+
+pub spec fn has_lane(text: [u8], plan: Plan, lane: Lane, slots: [Slot]) -> Bool {
+  has_trace(text, plan, lane, slots, :lower)
+    and (not lane.is_tall or has_trace(text, plan, lane, slots, :upper))
+}
+
+pub spec fn has_trace(text: [u8], plan: Plan, lane: Lane, slots: [Slot], tier: Tier) -> Bool {
+  any row: Strip {
+    has_row(text, row.text)
+      and every slot in slots { plan.pen.shows(row.cells, lane.history, slot, tier) }
+  }
+}
+
+// A line of the text ends with this drawing, apart from its trailing spaces.
+pub spec fn has_row(text: [u8], drawing: Str) -> Bool {
+  opaque
+  text.contains(drawing.trim_end().bytes + ['\n'])
 }
