@@ -146,6 +146,7 @@ pub spec fn has_panels(picture: [u8], plan: Plan, panels: [List<Slot>]) -> Bool 
 // The text has a ruler with the slots' marks, and a trace of every track across them.
 pub spec fn is_panel_text(text: [u8], plan: Plan, slots: [Slot]) -> Bool {
   opaque
+
   has_ruler(text, slots) and every lane in plan.lanes { has_lane(text, plan, lane, slots) }
 }
 

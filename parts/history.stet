@@ -167,6 +167,9 @@ pub fn moments(histories: [History], extra: [Int]) -> List<Int> {
 // even if nothing changed at either.
 pub fn bounds(tracks: [Track]) -> List<Int> {
   claim result.is_empty() == every track in tracks { track.changes.is_empty() }
+  claim every track in tracks {
+    every record in track.changes { result.size == 2 and result[0] <= record.at <= result[1] }
+  }
 
   times = tracks.flat_map(track => track.changes.map(change => change.at))
   [times.min() else return [], times.max() else return []]

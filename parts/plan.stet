@@ -31,6 +31,9 @@ pub type Plan {
     every change in lane.history.changes { has_slot(@panels, change.at) }
   }
   claim has_true_fits(@panels, @scale)
+  claim every lane in @lanes {
+    lane.is_tall == lane.history.changes.any(change => change.value is :on | :off)
+  }
 
 // Returns none if no track has any record.
 pub fn Plan.of(tracks: [Track], options: Options) -> Plan? {
@@ -42,6 +45,13 @@ pub fn Plan.of(tracks: [Track], options: Options) -> Plan? {
 
   claim if result is some(plan) {
     plan.margin.name_width + plan.margin.level_width + plan.pen.width == options.width
+  }
+
+  // The picture opens at the earliest record.
+  claim if result is some(plan) {
+    has_slot(plan.panels, plan.pen.start) and every track in tracks {
+      every record in track.changes { plan.pen.start <= record.at }
+    }
   }
 
   claim if result is some(plan) and options.scale is some(asked) { plan.scale == asked }
@@ -65,6 +75,7 @@ pub fn Plan.of(tracks: [Track], options: Options) -> Plan? {
 
 fn lanes_of(tracks: [Track], take histories: List<History>) -> List<Lane> {
   claim result.map(lane => lane.history) == old histories
+  claim every lane in result { lane.is_tall == has_upper_tier(lane.history) }
 
   var lanes = List<Lane>()
   for index, history in take histories {

@@ -159,7 +159,7 @@ pub spec fn Pen.shows(self, row: [Cell], history: History, slot: Slot, tier: Tie
   // A label is written when it changes and when a panel begins. Any other value is in the slot's
   // last column, which no mark or label covers.
   has_value = if tier == :lower and value is :state(_) {
-    (slot.start != 0 and not has_changed) or first.label == @label(value)
+    (slot.start != 0 and not has_changed) or @has_label(first, value)
   } else {
     row[slot.end - 1].glyph == stroke(value, tier)
   }
@@ -167,7 +167,13 @@ pub spec fn Pen.shows(self, row: [Cell], history: History, slot: Slot, tier: Tie
   has_edges and has_value
 }
 
-spec fn is_edge(cell: Cell) -> Bool {
+pub spec fn Pen.has_label(self, cell: Cell, value: Value) -> Bool {
+  opaque
+
+  cell.label is not none and if @label(value) returns label { cell.label == label }
+}
+
+pub spec fn is_edge(cell: Cell) -> Bool {
   cell.glyph is some(
     :edge | :rise_top | :rise_bottom | :fall_top | :fall_bottom | :band_start | :band_change
       | :band_end | :flicker
