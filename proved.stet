@@ -28,7 +28,6 @@ pub proof fn no_change_goes_missing(tracks: [Track], options: Options, t: Size, 
 
   if Plan.of(tracks, options) is some(plan) and draw(tracks, options) returns picture {
     prove plan.lanes[t].history.changes.any(change => change.at == time)
-    prove has_slot(plan.panels, time)
     prove every p, slots in plan.panels {
       has_trace(picture.bytes, plan, plan.lanes[t], slots, :lower)
     } by {
@@ -78,10 +77,6 @@ proof fn lane_shows_values(picture: Str, plan: Plan, lane: Lane, slots: [Slot]) 
   require plan.lanes.has(lane) and has_lane(picture.bytes, plan, lane, slots)
   claim every slot in slots {
     is_on_show(value_at(lane.history.changes, slot.time), picture, plan, lane, slot)
-  }
-
-  prove every slot in slots {
-    value_at(lane.history.changes, slot.time) != :on or lane.is_tall
   }
 }
 

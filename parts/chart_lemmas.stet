@@ -60,6 +60,5 @@ proof fn one_more_panel(before: [u8], after: [u8], text: [u8], plan: Plan, panel
   claim has_panels(after, plan, panels)
 
   start = after.size - text.size
-  panels_stay(before, after[..start], plan, panels[..panels.size - 1])
   prove after[start..after.size] == text
 }

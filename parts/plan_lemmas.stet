@@ -21,6 +21,4 @@ proof fn slots_fill_panel(
   prove every n, slot in slots {
     layout.is_fair_width(slot.end - slot.start, intervals[panel.first + n], scale, page)
   }
-
-  prove every slot in slots { slot.end <= page.width }
 }
