@@ -20,6 +20,13 @@ test "intervals are to scale, unless they're too brief or too long" {
   expect panels == [Panel { first: 0, edges: [0, 10, 12, 16, 18] }]
 }
 
+test "a panel takes an interval that fits exactly, and no more" {
+  expect lay_out(intervals_at([0, 10, 18]), one_to_one, page)
+    == [Panel { first: 0, edges: [0, 10, 18, 20] }]
+  expect lay_out(intervals_at([0, 10, 19]), one_to_one, page)
+    == [Panel { first: 0, edges: [0, 10, 19] }, Panel { first: 2, edges: [0, 2] }]
+}
+
 test "a label widens only the last interval that it's in" {
   var intervals = intervals_at([0, 3, 6, 9])
   add_label(edit intervals, 0, 1, room: 9)
