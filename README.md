@@ -71,24 +71,44 @@ text may move the marks that lie between two such labels.
 | `idle_width` | 24 | An interval is idle if it would take more columns than this, or than a panel has |
 | `charset` | `:unicode` | `:ascii` draws with ASCII only. Your names and labels stay as they are |
 
-An idle interval is compressed to the room that its time and labels need, plus two columns for the
-mark, which makes at least four. If it's no wider than that anyway, it isn't compressed.
+An idle interval is compressed to the room that its time and labels need, plus up to two columns for
+the mark, and never to fewer than four. If it's no wider than that anyway, it isn't compressed.
 
 A million changes on eight tracks take about four seconds, and make about 200 MB of text.
 
 ## What's proved
-These are proved of the steps that plan a picture:
-- Each time at which a track changed is listed as a moment exactly once, in order.
-- Once a track's records are sorted, dropping the repeats keeps every value that it changed to, with
-  its time. A change is never taken for a steady value, even if it's undone at the same time, and the
-  value that's looked up for a moment is that of the track's last change up to then.
-- Every moment gets a place in exactly one panel, in order, and at least two columns, so no pulse is
-  squeezed out. No panel is wider than the space that it was given, and each label gets the room
-  that was asked for it.
-- An interval is classed as to scale only if its width is right to within a column. One that's
-  classed as widened or compressed really is wider or narrower.
+These hold for any tracks and options, whenever `draw` returns. They're proved from your records, in
+whatever order they came, to the rulers and traces in the text (proved.stet, and the claims in
+parts/plan.stet and parts/chart.stet).
+- **Order.** Each time at which a track changed has one column, which all the tracks share. An
+  earlier one is further left, or in an earlier panel, and the text has every panel, in order.
+- **No change goes missing.** A track has an edge in the column of each of its changes, and in no
+  other. The exception is the value that a picture opens with, which has none. Where a track changed
+  more than once at the same time, the edge is `║`.
+- **Even the briefest pulse is visible.** If on, off or unknown lasts any time at all, it has a
+  column that no edge, label or gap mark covers. A state's label follows its edge.
+- **Every panel begins with each track's current value,** which is that of its latest record.
+- **Breaks are marked.** The ruler has a tick at each moment. From one tick to the next it's right
+  to within a column, or else has `≈` if it's narrower and dots if it's wider. The scale is yours,
+  if you gave one.
+- **Idle intervals are compressed, and no others.** An idle one has at most two columns more than
+  its time or its widest label needs, and a compressed one has at least four.
+- The columns that are allotted to a panel fit in `width`, beside its margin.
 
-Sorting the records, measuring labels and margins, choosing a scale, and turning the plan into text
-are only tested. The tests read generated pictures back, and compare their times, edges, values,
-notes and ruler marks with a plain model. That no label covers its track's next change is also
-checked on every call.
+The proofs count columns from the end of the margin, and take each glyph to be one column wide. They
+find each ruler and trace at the end of some line of its panel, and don't say which line. They take
+a label's text and width as the package works them out, and don't rule out a panic.
+
+**Checked on every call:** no label covers its track's next change. The layout is proved to give
+each label the room that's asked for it, but asking for enough is only tested.
+
+**Only tested:**
+- The margin: the names, the words "on" and "off", and that the rows line up and are in order.
+- The times over the ruler, the notes and the legend. So the values that lasted no time are only
+  tested to be listed, and a shortened label to be given in full.
+- Escaping, measuring, shortening and wrapping text, and so that no line is wider than `width`.
+- Which characters the edges, strokes and marks are drawn with, in Unicode and in ASCII.
+- The choice of a scale, and that an interval is widened no more than its labels need.
+
+The tests read generated pictures back, and compare their names, times, edges, strokes, widths,
+notes and legends with a plain model.
