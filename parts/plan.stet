@@ -165,6 +165,13 @@ fn arrange(moments: [Int], intervals: [Interval], scale: Scale, page: Page) -> L
     slots_fill_panel(slots, laid_out[p], moments, intervals, scale, page)
   }
 
+  // Each moment's slot is in the panel that its interval was laid out in.
+  prove every p, panel in laid_out {
+    every i, time in moments {
+      if panel.first <= i < panel.end() { panels[p][i - panel.first].time == time }
+    }
+  }
+
   // The next slot is that of the next moment, even across the end of a panel.
   prove every p, slots in panels {
     every n in 0..slots.size {
