@@ -210,5 +210,17 @@ test "the widest page has a single panel" {
   expect draw([clock], Options { width: Int.max_value() }).count("time") == 1
 }
 
+// A clock that's stopped, or coarse, gives a whole burst of changes the same time.
+test "a link that drops many times at one moment is drawn promptly" {
+  var link = Track("link")
+  for _ in 0..150_000 {
+    link.record(0, :unknown)
+    link.record(0, :on)
+  }
+
+  picture = draw([link])
+  expect picture.count("→") == 299_999 and not picture.contains("░")
+}
+
 expect draw([]) == ""
 expect draw([Track("silent")]) == ""
