@@ -81,10 +81,14 @@ fn without_repeats(recorded: [Change]) -> List<Change> {
   changes
 }
 
-fn last_value(changes: [Change]) -> Value { changes.last()?.value else :unknown }
+const unknown = Value.unknown
+
+fn last_value(changes: [Change]) -> read Value {
+  if changes.is_empty() { unknown } else { changes[changes.size - 1].value }
+}
 
 // The value that the track had up to this time.
-pub fn History.value_before(self, time: Int) -> Value {
+pub fn History.value_before(self, time: Int) -> read Value {
   claim if @changes.all(change => change.at >= time) { result == :unknown }
   claim every i, change in @changes {
     if change.at < time and (i + 1 == @changes.size or @changes[i + 1].at >= time) {
@@ -108,7 +112,8 @@ pub fn History.changes_at(self, time: Int) -> [Change] {
 }
 
 // What a track did at one moment. It passed through the `brief` values without any time going by.
-pub data Step { before: Value, brief: List<Value>, after: Value }
+// It only borrows them, since a step is looked up for every track at every moment.
+pub data Step { before: read Value, brief: [Change], after: read Value }
 
 pub fn History.step_at(self, time: Int) -> Step {
   // A change is never mistaken for a steady value, even if it's undone at once.
@@ -128,15 +133,13 @@ pub fn History.step_at(self, time: Int) -> Step {
 
   // Every value that it took is there, however briefly it lasted.
   claim every change in @changes {
-    if change.at == time {
-      result.after == change.value or result.brief.has(change.value)
-    }
+    if change.at == time { result.after == change.value or result.brief.has(change) }
   }
 
   before = @value_before(time)
   changes = @changes_at(time)
-  last = changes.last() else return Step { before, brief: [], after: before }
-  Step { before, brief: changes[..changes.size - 1].map(change => change.value), after: last.value }
+  if changes.is_empty() { return Step { before, brief: changes, after: before } }
+  Step { before, brief: changes[..changes.size - 1], after: last_value(changes) }
 }
 
 pub fn Step.is_change(self) -> Bool { @before != @after or not @brief.is_empty() }

@@ -16,7 +16,8 @@ test "a pulse that lasts no time is kept" {
   expect pulse.value_before(5) == :off
   expect pulse.changes_at(5).map(change => change.value) == [Value.on, Value.off]
   expect pulse.changes_at(4).is_empty()
-  expect pulse.step_at(5) == Step { before: :off, brief: [:on], after: :off }
+  step = pulse.step_at(5)
+  expect step.before == :off and step.brief == [Change { at: 5, value: :on }] and step.after == :off
   expect pulse.step_at(5).is_change() and not pulse.step_at(6).is_change()
 }
 

@@ -84,7 +84,7 @@ pub fn Pen.draw(self, history: History, slots: [Slot], tier: Tier) -> Strip {
 pub fn Pen.note(self, history: History, slot: Slot) -> Text? {
   step = history.step_at(slot.time)
   if not step.brief.is_empty() {
-    values = [step.before] + step.brief + [step.after]
+    values = [step.before] + step.brief.map(change => change.value) + [step.after]
     return values.map(value => describe(value)).join(" {Glyph.arrow.text(@charset)} ")
   }
 
