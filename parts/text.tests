@@ -11,10 +11,47 @@ expect wrap("\u{1100}".repeat(3), 4) == ["\u{1100}\u{1100}", "\u{1100}"]
 
 type Narrow = Int where 2 <= it <= 12
 
-test "wrapped text fits, and loses only spaces" (text: Text, width: Narrow) {
-  lines = wrap(printable(text), width)
+fn check_wrap(text: Str, width: Int) {
+  lines = wrap(text, width)
   expect lines.all(line => display_width(line) <= width)
-  expect lines.join("").replace(" ", "") == printable(text).replace(" ", "")
+  expect lines.join("").replace(" ", "") == text.replace(" ", "")
+}
+
+test "wrapped text fits, and loses only spaces" (text: Text, width: Narrow) {
+  check_wrap(printable(text), width)
+}
+
+// Characters that join with their neighbors into one letter, whose width may not be their sum.
+const joiners: List<Text> = [
+  "\u{200d}",
+  "\u{fe0f}",
+  "\u{20e3}",
+  "\u{301}",
+  "\u{600}",
+  "\u{903}",
+  "\u{1100}",
+  "\u{1f3fd}",
+  "\u{1f1e9}",
+  "\u{1f468}",
+  "\u{2764}",
+  "1",
+  " ",
+]
+
+test "so does every short run of characters that join" {
+  var texts: List<Text> = [""]
+  for _ in 0..4 {
+    texts = texts.flat_map(text => joiners.map(joiner => text + joiner))
+  }
+
+  for text in texts {
+    for width in 2..=4 { check_wrap(text, width) }
+  }
+}
+
+test "and so do long runs of them" (runs: List<(u8, Narrow)>, width: Narrow) {
+  parts = runs.map(((pick, count)) => joiners[Int(pick) % joiners.size].repeat(count - 1))
+  check_wrap(parts.join(""), width)
 }
 
 test "a row counts columns and not bytes" {
