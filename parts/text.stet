@@ -46,11 +46,23 @@ fn pieces(word: Str, width: Int) -> List<Text> {
     if display_width(letter) <= width {
       found.push(letter)
     } else {
-      for c in letter.chars { found.push("{c}") }
+      found.append(spacing_parts(letter))
     }
   }
 
   found
+}
+
+// Splits a letter before each character that takes room. One that takes none stays with the one
+// before it, whose width it may change, as U+FE0F does an emoji's.
+fn spacing_parts(letter: Str) -> List<Text> {
+  var parts = List<Text>()
+  for c in letter.chars {
+    if parts.is_empty() or unicode.char_width(c) > 0 { parts.push("") }
+    parts[parts.size - 1].push_char(c)
+  }
+
+  parts
 }
 
 // A line that's written from left to right.
