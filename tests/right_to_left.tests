@@ -1,6 +1,6 @@
 // A browser, like some terminals and editors, reverses right-to-left text along with whatever lies
 // between its words. That mustn't reach from one of the caller's texts into the rest of a picture.
-import timelines { Options, Track, draw }
+import timelines { Charset, Options, Track, Value, draw }
 
 // Hebrew, Arabic, N'Ko, a Hebrew and an Arabic presentation form, Phoenician, Adlam, and an Arabic
 // digit, which reverses what's around it as a letter does.
@@ -40,4 +40,50 @@ test "states with Hebrew and Arabic labels are shown in the order that they came
 
 test "a Hebrew unit doesn't reverse the times over the ruler" {
   check_order(draw([Track("led", [(0, :on), (10, :off), (30, :on)])], Options { unit: "\u{5d0}" }))
+}
+
+type WordSize = Int where 1 <= it <= 45
+type WordCount = Int where 1 <= it <= 12
+type Time = Int where 0 <= it <= 9
+type PageWidth = Int where 40 <= it <= 100
+type Pick = Int where 0 <= it <= 7
+data Shape { word_size: WordSize, word_count: WordCount }
+data Record { is_first_track: Bool, at: Time, pick: Pick }
+
+// The unit, two names and five labels each have one of the `alphabet`'s letters.
+fn picture_in(alphabet: [Char], shapes: [Shape], records: [Record], options: Options) -> Text {
+  texts = List.filled_by(shapes.size, n => {
+    List.filled(shapes[n].word_count, "{alphabet[n]}".repeat(shapes[n].word_size)).join(" ")
+  })
+
+  var tracks = [Track(texts[1]), Track(texts[2])]
+  for Record { is_first_track, at, pick } in records {
+    value: Value = match pick {
+      0 => :on
+      1 => :unknown
+      2 => :state("{at}")
+      else => :state(texts[pick])
+    }
+
+    tracks[if is_first_track { 0 } else { 1 }].record(at * at * at, value)
+  }
+
+  draw(tracks, Options { ..options, unit: texts[0] })
+}
+
+test "no name, label or unit reverses anything but itself, or changes the layout" (
+  shapes: [Shape; 8],
+  records: List<Record>,
+  width: PageWidth,
+  origin: Time,
+  charset: Charset,
+) {
+  options = Options { width, origin, charset }
+  picture = picture_in(letters, shapes, records, options)
+  check_order(picture)
+
+  stand_ins = "ABCDEFGH".char_list()
+  var expected = picture_in(stand_ins, shapes, records, options)
+  for n, letter in letters { expected = expected.replace("{stand_ins[n]}", "{letter}") }
+  expect picture.replace("{left_to_right_mark}", "") == expected
 }
