@@ -58,8 +58,9 @@ out, the picture continues in another panel, which begins with every track's cur
 | `║` | `!` | The track changed more than once at this time. A note under the panel lists the values |
 | `…` | `...` | The label is wider than a panel. A note gives it in full |
 
-Widths are those of a terminal, where 接 takes two columns. A viewer that reorders right-to-left
-text may move the marks that lie between two such labels.
+Widths are those of a terminal, where 接 takes two columns. A name, label or unit that has
+right-to-left text gets an invisible U+200E on each side, even with `:ascii`, so that a browser
+doesn't reverse the times and changes around it.
 
 ## Options
 | Field | Default | Meaning |
@@ -107,6 +108,7 @@ each label the room that's asked for it, but asking for enough is only tested.
 - The times over the ruler, the notes and the legend. So the values that lasted no time are only
   tested to be listed, and a shortened label to be given in full.
 - Escaping, measuring, shortening and wrapping text, and so that no line is wider than `width`.
+- That right-to-left text doesn't change the order in which a viewer shows the rest of its line.
 - Which characters the edges, strokes and marks are drawn with, in Unicode and in ASCII.
 - The choice of a scale, and that an interval is widened no more than its labels need.
 

@@ -7,7 +7,7 @@ import ./options { Options }
 import ./plan { Lane, Plan }
 import ./ruler { Slot, is_marked }
 import ./strip { Strip }
-import ./text { printable, wrap }
+import ./text { fenced, printable, wrap }
 import ./trace { Tier }
 import ./track { Track }
 
@@ -115,7 +115,7 @@ fn Chart.add_row(self, edit picture: Text, name: Str, level: Str, drawing: Str) 
 fn Chart.add_wrapped(self, edit picture: Text, words: Str) {
   claim (old picture).bytes.is_prefix_of(picture.bytes)
 
-  for line in wrap(words, @options.width) { add_line(edit picture, line) }
+  for line in wrap(words, @options.width) { add_line(edit picture, fenced(line.trim_end())) }
 }
 
 fn add_line(edit picture: Text, line: Str) {

@@ -1,8 +1,16 @@
 // Measures and fits the caller's text, in the columns that a terminal would give it.
 import unicode { display_width }
 
+// Makes the caller's text safe to put in a picture.
+pub fn printable(text: Str) -> Text { fenced(escaped(text)) }
+
+// The same, shortened to `columns` if it's wider.
+pub fn printable_within(text: Str, columns: Int, ellipsis: Str) -> Text {
+  fenced(unicode.truncate(escaped(text), columns, ellipsis))
+}
+
 // Writes out control characters, which could break a line or move the cursor.
-pub fn printable(text: Str) -> Text {
+fn escaped(text: Str) -> Text {
   var shown = ""
   for c in text.chars {
     match c {
@@ -15,6 +23,22 @@ pub fn printable(text: Str) -> Text {
   }
 
   shown
+}
+
+const left_to_right_mark = "\u{200e}"
+
+// A browser reverses right-to-left text along with the marks and numbers that follow it, or with
+// the whole line if it comes first. An invisible mark on each side keeps that to the text itself.
+pub fn fenced(take text: Text) -> Text {
+  if not text.chars.any(is_right_to_left) { return text }
+  inside = text.trim_prefix(left_to_right_mark).trim_suffix(left_to_right_mark)
+  "{left_to_right_mark}{inside}{left_to_right_mark}"
+}
+
+// These are the ranges that Unicode sets aside for right-to-left scripts.
+fn is_right_to_left(c: Char) -> Bool {
+  Int(c) is 0x590..=0x8ff | 0xfb1d..=0xfdff | 0xfe70..=0xfefe | 0x10800..=0x10fff
+    | 0x1e800..=0x1efff
 }
 
 // Splits text into lines of at most `width` columns, at a space where there is one.

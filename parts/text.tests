@@ -1,6 +1,24 @@
 expect printable("naïve 日本") == "naïve 日本"
 expect printable("a\nb\tc\r\u{1b}[0m\u{202e}") == `a\nb\tc\r\u{1b}[0m\u{202e}`
 
+// Right-to-left text gets a mark on each side. One that the caller wrote is spelled out.
+expect printable("a \u{5d0}") == "\u{200e}a \u{5d0}\u{200e}"
+expect printable("\u{200e}\u{5d0}") == "\u{200e}\\u\{200e}\u{5d0}\u{200e}"
+expect printable_within("\u{5d0}\u{5d1}\u{5d2}", 2, "…") == "\u{200e}\u{5d0}…\u{200e}"
+
+test "the letters of right-to-left scripts get the mark, and those of others don't" {
+  for code in 0..0x20000 {
+    c = Char.of(u32(code)) else continue
+    has_mark = printable("{c}").contains("\u{200e}")
+    match unicode.script(c) {
+      :hebrew | :arabic | :syriac | :thaana | :nko | :adlam =>
+        expect has_mark or not unicode.is_letter(c)
+      :latin | :greek | :cyrillic | :armenian | :devanagari | :han => expect not has_mark
+      else => {}
+    }
+  }
+}
+
 expect wrap("one two three", 7) == ["one two", "three"]
 expect wrap("a abcdefgh b", 5) == ["a", "abcde", "fgh b"]
 expect wrap("日本語", 5) == ["日本", "語"]

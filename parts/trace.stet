@@ -4,7 +4,7 @@ import ./glyphs { Charset, Glyph }
 import ./history { History, Step, value_at }
 import ./ruler { Slot, is_row }
 import ./strip { Cell, Strip }
-import ./text { printable }
+import ./text { printable, printable_within }
 import ./track { Value }
 
 // Every track has a lower row. One that's ever on or off has an upper row too.
@@ -35,7 +35,7 @@ pub fn Pen.label_room(self, value: Value) -> Size? {
 // A label is shortened only if a whole panel can't hold it.
 fn Pen.label(self, value: Value) -> Text? {
   :state(label) = value else return none
-  unicode.truncate(printable(label), @width - label_margin, Glyph.ellipsis.text(@charset))
+  printable_within(label, @width - label_margin, Glyph.ellipsis.text(@charset))
 }
 
 pub fn Pen.draw(self, history: History, slots: [Slot], tier: Tier) -> Strip {

@@ -374,7 +374,9 @@ test "any text, times and options give clean lines that fit" (
   for line in picture.lines() {
     expect not line.ends_with(" ")
     expect unicode.display_width(line) <= width
-    expect not line.char_list().any(c => c.is_unsafe_to_print())
+
+    // The left-to-right mark is the package's own. It goes around right-to-left text.
+    expect not line.char_list().any(c => c.is_unsafe_to_print() and c != '\u{200e}')
   }
 }
 
