@@ -174,8 +174,23 @@ pub fn bounds(tracks: [Track]) -> List<Int> {
     every record in track.changes { result.size == 2 and result[0] <= record.at <= result[1] }
   }
 
+  claim every time in result { is_first_or_last(tracks, time) }
+
   times = tracks.flat_map(track => track.changes.map(change => change.at))
   [times.min() else return [], times.max() else return []]
+}
+
+// Some record has this time, and either none is earlier or none is later.
+pub spec fn is_first_or_last(tracks: [Track], time: Int) -> Bool {
+  (any track in tracks {
+    any record in track.changes { record.at == time }
+  })
+    and ((every track in tracks {
+      every record in track.changes { time <= record.at }
+    })
+      or every track in tracks {
+        every record in track.changes { record.at <= time }
+      })
 }
 
 // The record at this index has another value than the one just before it, or than unknown if it's

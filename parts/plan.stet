@@ -54,6 +54,25 @@ pub fn Plan.of(tracks: [Track], options: Options) -> Plan? {
     }
   }
 
+  // It runs to the latest, even if nothing changed then.
+  claim if result is some(plan) {
+    any end: Int {
+      has_slot(plan.panels, end) and every track in tracks {
+        every record in track.changes { record.at <= end }
+      }
+    }
+  }
+
+  // Between those, only a change gets a slot. So polling can't cut an idle stretch into pieces.
+  claim if result is some(plan) {
+    every time: Int {
+      if has_slot(plan.panels, time) {
+        history.is_first_or_last(tracks, time)
+          or any lane in plan.lanes { lane.history.changes.any(change => change.at == time) }
+      }
+    }
+  }
+
   claim if result is some(plan) and options.scale is some(asked) { plan.scale == asked }
   claim if result is some(plan) { plan.compresses_idle_time(options) }
 
@@ -141,6 +160,10 @@ fn arrange(moments: [Int], intervals: [Interval], scale: Scale, page: Page) -> L
   claim every slots in result { is_panel(slots, page.width) }
   claim is_in_time_order(result)
   claim every time in moments { has_slot(result, time) }
+  claim every slots in result {
+    every slot in slots { moments.has(slot.time) }
+  }
+
   claim has_true_fits(result, scale)
   claim every p, slots in result {
     every n, slot in slots {

@@ -54,7 +54,9 @@ pub fn draw_line(slots: [Slot], charset: Charset) -> Strip {
 
     for column in slot.start..slot.ruler_end() {
       invariant line.columns == column and is_drawn_up_to(line.cells[..slot.start], slots[..done])
-      invariant every c in slot.start..column { line.cells[c].glyph == slot.ruler_glyph(c) }
+      invariant every c in slot.start..column {
+        line.cells[c] == Cell { glyph: slot.ruler_glyph(c), label: none }
+      }
 
       line.put(slot.ruler_glyph(column))
     }
@@ -91,13 +93,15 @@ pub spec fn are_slots_of(
   }
 }
 
-// The slot has a tick in its first column and in no other. It has the gap mark just if it's
-// compressed, and dots just if it's widened.
+// The slot has a tick in its first column, and one piece of ruler in each of the others. It has the
+// gap mark just if it's compressed, and dots just if it's widened.
 pub spec fn is_marked(slot: Slot, line: [Cell]) -> Bool {
   end = if slot.fit == :open_ended { slot.start + 1 } else { slot.end }
   0 <= slot.start < end <= line.size
     and (every column in slot.start..end {
       (line[column].glyph == :tick) == (column == slot.start)
+        and line[column].glyph is some(:tick | :line | :widened | :gap)
+        and line[column].label is none
     })
     and (any column in slot.start..end { line[column].glyph == :gap }) == (slot.fit == :compressed)
     and (any column in slot.start..end { line[column].glyph == :widened }) == (slot.fit == :widened)
