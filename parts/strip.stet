@@ -29,7 +29,7 @@ pub fn Strip.put(edit self, glyph: Glyph) {
 // Adds a glyph, and then a label with a space on each side.
 pub fn Strip.put_labeled(edit self, glyph: Glyph, label: Text) {
   claim (old @cells + [Cell { glyph, label }]).is_prefix_of(@cells) and @charset == old @charset
-  claim every cell in @cells[old @columns + 1..] { cell.glyph is none }
+  claim every cell in @cells[old @columns + 1..] { cell == Cell { glyph: none, label: none } }
 
   padded = " {label} "
   width = display_width(padded)

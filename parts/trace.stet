@@ -128,6 +128,13 @@ claim every a: Value, b: Value {
   }
 }
 
+// A line is high only for on and low only for off, and nothing but unknown is shaded.
+claim every value: Value, tier: Tier {
+  (stroke(value, tier) == :line) == (value == if tier == :upper { Value.on } else { Value.off })
+    and (stroke(value, tier) == :shade) == (value == :unknown)
+    and (stroke(value, tier) == :band) == (value is :state(_) and tier == :lower)
+}
+
 // Joins the strokes on either side of a change.
 table edge(tier: Tier, left: Glyph, right: Glyph) -> Glyph {
   _      | :band | :band => :band_change
@@ -164,7 +171,22 @@ pub spec fn Pen.shows(self, row: [Cell], history: History, slot: Slot, tier: Tie
     row[slot.end - 1].glyph == stroke(value, tier)
   }
 
-  has_edges and has_value
+  // No column shows any other value.
+  has_nothing_else = every column in slot.start..slot.end {
+    is_edge(row[column]) or agrees(row[column], value, tier, slot)
+  }
+
+  has_no_other_label = every column in slot.start..slot.end {
+    row[column].label is none or (tier == :lower and @has_label(row[column], value))
+  }
+
+  has_edges and has_value and has_nothing_else and has_no_other_label
+}
+
+// The cell has the value's stroke, or the mark of a real gap, or else lies under a state's label.
+spec fn agrees(cell: Cell, value: Value, tier: Tier, slot: Slot) -> Bool {
+  glyph = cell.glyph else return tier == :lower and value is :state(_)
+  glyph == stroke(value, tier) or (glyph == :gap and slot.fit == :compressed)
 }
 
 pub spec fn Pen.has_label(self, cell: Cell, value: Value) -> Bool {
@@ -192,5 +214,5 @@ pub spec fn skips_no_change(slots: [Slot], history: History) -> Bool {
 spec fn is_label_or_nothing(row: [Cell], column: Int, value: Value, tier: Tier) -> Bool {
   0 <= column <= row.size
     and (row.size == column or (tier == :lower and value is :state(_)))
-    and every c in column..row.size { row[c].glyph is none }
+    and every c in column..row.size { row[c] == Cell { glyph: none, label: none } }
 }
