@@ -10,6 +10,13 @@
 - **How is a pulse drawn that starts and ends at the same timestamp?** Its changes have to share a
   column, yet it has to be visible. That column gets a mark of its own, and a note under the panel
   lists the values in order.
+- **Should a label be quoted if it looks like something else?** Labels are written as they are. So
+  in a note, the state "on" reads like the flag's on, and in ASCII the label `x | y` reads like a
+  change. A backslash and an n read like an escaped newline. Quotes would settle those, but would
+  cost two columns a label, and double the backslashes in paths.
+- **Should a shortened label be given in full under every panel?** It is, so that each panel can be
+  read alone. But a 40 KB label that lasts through 40,000 changes makes 150 MB of text. The other
+  way is to give it once, where the state begins.
 
 ## Rules that must always hold
 1. Changes that happened at the same time are in the same column.

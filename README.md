@@ -75,20 +75,23 @@ doesn't reverse the times and changes around it.
 An idle interval is compressed to the room that its time and labels need, plus up to two columns for
 the mark, and never to fewer than four. If it's no wider than that anyway, it isn't compressed.
 
-A million changes on eight tracks take about four seconds, and make about 200 MB of text.
+A million changes on eight tracks take about four seconds, and make a few hundred MB of text. A
+shortened label's note is repeated under every panel that the label is in.
 
 ## What's proved
 These hold for any tracks and options, whenever `draw` returns. They're proved from your records, in
 whatever order they came, to the rulers and traces in the text (proved.stet, and the claims in
-parts/plan.stet and parts/chart.stet).
+parts/plan.stet, parts/chart.stet and parts/trace.stet).
 - **Order.** Each time at which a track changed has one column, which all the tracks share. An
   earlier one is further left, or in an earlier panel, and the text has every panel, in order.
+  The earliest and latest records have a column too, and no other time does.
 - **No change goes missing.** A track has an edge in the column of each of its changes, and in no
   other. The exception is the value that a picture opens with, which has none. Where a track changed
   more than once at the same time, the edge is `║`.
 - **Even the briefest pulse is visible.** If on, off or unknown lasts any time at all, it has a
   column that no edge, label or gap mark covers. A state's label follows its edge.
-- **Every panel begins with each track's current value,** which is that of its latest record.
+- **Every panel begins with each track's current value,** which is that of its latest record. No
+  column of a trace shows any other value, and a gap mark is only drawn where time is compressed.
 - **Breaks are marked.** The ruler has a tick at each moment. From one tick to the next it's right
   to within a column, or else has `≈` if it's narrower and dots if it's wider. The scale is yours,
   if you gave one.
@@ -98,19 +101,22 @@ parts/plan.stet and parts/chart.stet).
 
 The proofs count columns from the end of the margin, and take each glyph to be one column wide. They
 find each ruler and trace at the end of some line of its panel, and don't say which line. They take
-a label's text and width as the package works them out, and don't rule out a panic.
+a label's text as the package works it out, and don't say how many columns it covers in the text.
+Nor do they rule out a panic.
 
 **Checked on every call:** no label covers its track's next change. The layout is proved to give
 each label the room that's asked for it, but asking for enough is only tested.
 
 **Only tested:**
 - The margin: the names, the words "on" and "off", and that the rows line up and are in order.
+- That a trace still lines up with the ruler after a label.
 - The times over the ruler, the notes and the legend. So the values that lasted no time are only
-  tested to be listed, and a shortened label to be given in full.
+  tested to be listed in order, and a shortened label to be given in full.
 - Escaping, measuring, shortening and wrapping text, and so that no line is wider than `width`.
 - That right-to-left text doesn't change the order in which a viewer shows the rest of its line.
 - Which characters the edges, strokes and marks are drawn with, in Unicode and in ASCII.
 - The choice of a scale, and that an interval is widened no more than its labels need.
+- That bursts, unsorted records and long texts take about as long as a plain trace does.
 
 The tests read generated pictures back, and compare their names, times, edges, strokes, widths,
 notes and legends with a plain model.
