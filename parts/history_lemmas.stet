@@ -12,6 +12,7 @@ spec fn is_sorted_as(sorted: [Change], records: [Change], order: [Int]) -> Bool 
     }
 }
 
+// Sorting puts a record right after the one that happened just before it, so it's still a change.
 proof fn sorting_keeps_change(sorted: [Change], records: [Change], order: [Int], index: Int) {
   require is_sorted_as(sorted, records, order)
   claim if is_real_change(records, index) {
@@ -35,6 +36,7 @@ proof fn sorting_keeps_value(sorted: [Change], records: [Change], order: [Int], 
   }
 }
 
+// A record that's added last, and is no older than the rest, decides the value from its time on.
 proof fn newest_wins(records: [Change], newest: Change, time: Int) {
   require every record in records { record.at <= newest.at }
   claim value_at(records + [newest], time)

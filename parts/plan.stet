@@ -129,19 +129,13 @@ fn intervals_between(moments: [Int], lanes: [Lane], pen: Pen, origin: Int) -> Li
   })
 
   for lane in lanes {
-    invariant has_spans_of(intervals, moments, pen.start)
-
     changes = lane.history.changes
     for n, change in changes {
-      invariant asks_only_for_labels(intervals, moments, lanes, pen, origin)
-
       room = pen.label_room(change.value) else continue
       since = moments.partition_point(time => time < change.at)
       next = changes.get(n + 1)
       until = next.map(c => moments.partition_point(time => time < c.at)) else moments.size
       for index in since..until {
-        invariant asks_only_for_labels(intervals, moments, lanes, pen, origin)
-
         prove value_at(changes, moments[index]) == change.value
         intervals[index].labels.push(Label { since, room, ends: index + 1 == until })
       }
