@@ -84,27 +84,35 @@ proof fn lane_shows_values(picture: Str, plan: Plan, lane: Lane, slots: [Slot]) 
 // which way it's off.
 pub proof fn each_break_is_marked(tracks: [Track], options: Options) {
   claim if Plan.of(tracks, options) returns some(plan) and draw(tracks, options) returns picture {
-    every p, slots in plan.panels {
-      any line: Strip {
-        has_row(picture.bytes, line.text) and every n, slot in slots {
-          if time_after(plan.panels, p, n) is some(next) {
-            fit_on_show(line.cells, slot)
-              .is_true(plan.scale, next - slot.time, slot.end - slot.start)
-          }
-        }
-      }
-    }
+    every p in 0..plan.panels.size { has_true_ruler(picture, plan, p) }
   }
 
   if Plan.of(tracks, options) is some(plan) and draw(tracks, options) returns picture {
-    prove every p, slots in plan.panels { has_ruler(picture.bytes, slots) } by {
+    prove every p in 0..plan.panels.size { has_true_ruler(picture, plan, p) } by {
       rows_are_in_picture(picture.bytes, plan, p)
+      ruler_shows_fits(picture, plan, p)
     }
+  }
+}
 
-    prove every line: Strip, slot: Slot {
-      if is_marked(slot, line.cells) and slot.fit != :open_ended {
-        fit_on_show(line.cells, slot) == slot.fit
+spec fn has_true_ruler(picture: Str, plan: Plan, p: Int) -> Bool {
+  0 <= p < plan.panels.size and any line: Strip {
+    has_row(picture.bytes, line.text) and every n, slot in plan.panels[p] {
+      if time_after(plan.panels, p, n) is some(next) {
+        fit_on_show(line.cells, slot).is_true(plan.scale, next - slot.time, slot.end - slot.start)
       }
+    }
+  }
+}
+
+// The marks over a slot are those of its fit, and the plan says that the fit is true.
+proof fn ruler_shows_fits(picture: Str, plan: Plan, p: Int) {
+  require 0 <= p < plan.panels.size and has_ruler(picture.bytes, plan.panels[p])
+  claim has_true_ruler(picture, plan, p)
+
+  prove every line: Strip, slot: Slot {
+    if is_marked(slot, line.cells) and slot.fit != :open_ended {
+      fit_on_show(line.cells, slot) == slot.fit
     }
   }
 }
