@@ -105,11 +105,11 @@ spec fn has_true_ruler(picture: Str, plan: Plan, p: Int) -> Bool {
   }
 }
 
-// The marks over a slot are those of its fit, and the plan says that the fit is true.
 proof fn ruler_shows_fits(picture: Str, plan: Plan, p: Int) {
   require 0 <= p < plan.panels.size and has_ruler(picture.bytes, plan.panels[p])
   claim has_true_ruler(picture, plan, p)
 
+  // The marks over a slot are those of its fit, and the plan says that the fit is true.
   prove every line: Strip, slot: Slot {
     if is_marked(slot, line.cells) and slot.fit != :open_ended {
       fit_on_show(line.cells, slot) == slot.fit
