@@ -1,38 +1,57 @@
 # Notes
 
 ## Open questions about the spec
-- **Is an idle interval compressed when it's only a few columns wide?** With `idle_width` 1, one of
-  three columns is idle. In two, the gap mark would hide its value, and the spec says that a pulse
-  stays visible. So a gap keeps the room for its labels and two more columns, and an idle interval
-  that's no wider than that isn't compressed.
-- **Is a widened interval a break in the time scale?** The spec only names compressed gaps. A reader
-  would misjudge a widened interval just as badly, so it's marked too, in a different way.
-- **How is a pulse drawn that starts and ends at the same timestamp?** Its changes have to share a
-  column, yet it has to be visible. That column gets a mark of its own, and a note under the panel
-  lists the values in order.
-- **Should a label be quoted if it looks like something else?** Labels are written as they are. So
-  in a note, the state "on" reads like the flag's on, and in ASCII the label `x | y` reads like a
-  change. A backslash and an n read like an escaped newline. Quotes would settle those, but would
-  cost two columns a label, and double the backslashes in paths.
-- **Should a shortened label be given in full under every panel?** It is, so that each panel can be
-  read alone. But a 40 KB label that lasts through 40,000 changes makes 150 MB of text. The other
-  way is to give it once, where the state begins.
+- **Does the earliest or latest record keep its column when an event lies beyond it?** It does, even
+  if it changed nothing, so adding an event never takes a tick away. The other way is to treat it
+  like any other repeat, since the picture no longer ends there.
+- **Do the first values get an edge when an event comes before them?** They do. The picture then
+  opens at the event, with every track unknown, and only what it opens with has no edge.
 
 ## Rules that must always hold
 1. Changes that happened at the same time are in the same column.
 2. An earlier change is drawn before a later one: further left, or in an earlier panel.
-3. No change goes missing, however briefly its value lasted.
+3. No change goes missing, however briefly its value lasted. It's either drawn or counted as not
+   shown, exactly once.
 4. Every panel begins with each track's current value.
 5. Wherever the ruler isn't to scale, it says so.
 6. Every label can be read in full, and no line is wider than I asked for.
+7. Focus never alters the value that a track shows at a time that's drawn.
+8. Every event is pointed at in its own time's column, and its caption can be read in full.
 
 ## Other rules
-- The values that a picture opens with are drawn without an edge.
-- The traces run a little past the last moment, to show the final values. There's no ruler there.
-- A panel ends between two intervals, and never in the middle of one.
-- A track that's ever on or off takes two rows, and any other takes one.
+- The values that the unfocused picture opens with are drawn without an edge. Any other change has
+  one, even at either end of a window.
+- The traces run a little past a window's last moment, to show the final values. There's no ruler
+  there. Without focus, the whole picture is one window.
+- A panel ends between two intervals, and never in the middle of one. Each window begins a new one.
+- A track that's ever on or off takes two rows, and any other takes one. That and the margin are the
+  same with focus as without.
 - A name that would take more than a third of the width gets its own line, above its trace.
-- An interval is never compressed to less than its labels need.
-- Control characters in names, labels and the unit are written out, as in `\n` or `\u{1b}`.
-- The legend has only the entries that the picture uses.
-- Every line ends with a newline and has no trailing spaces. With no records, the text is empty.
+- A gap keeps the room for its labels and two more columns, so that its mark hides no value. An idle
+  interval that's no wider than that isn't compressed.
+- A widened interval is a break in the scale too, and has a mark of its own.
+- A pulse that starts and ends at the same time has one column, with a mark of its own, and a note
+  under the panel lists the values in order.
+- Labels are never quoted, even if they look like something else.
+- A shortened label is given in full under every panel that it's in.
+- Control characters in names, labels, captions and the unit are written out, as in `\n` or `\u{1b}`.
+- The one legend comes last, and has only the entries for what's drawn.
+- Every line ends with a newline and has no trailing spaces. With no records and no events, the text
+  is empty.
+
+### Events
+- Events are numbered from 1 in time order, and ties as listed. An event adds no edge.
+- A panel with events has one more row, directly under its traces, with `^1`, or `^2-4` for several
+  at one time.
+- A mark gets room as a label does: it may run past other moments, and has a space before the next
+  mark. Unlike a label, it isn't repeated in the next panel.
+- The events' notes come ahead of a panel's other notes, and a caption is never shortened.
+
+### Focus
+- Each event's window includes both its ends, and is cut to the extent of the unfocused picture.
+- Neighboring windows are joined unless some track changed strictly between them. Both ends of the
+  joined window have a column, and the ends that were joined don't.
+- The changes that are left out before, between or after the windows are counted in a paragraph in
+  that place, if there are any. A count is plain digits, with no commas, as a time is.
+- A first known value counts as a change, and so does each of several at one time. A repeat doesn't.
+- All windows share one scale. If none is given, it's chosen for what's drawn.
