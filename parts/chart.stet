@@ -76,6 +76,10 @@ fn Chart.add_notes(self, edit picture: Text, slots: [Slot]) {
   claim (old picture).bytes.is_prefix_of(picture.bytes)
 
   for slot in slots {
+    for note in @plan.events.notes(slot.time, @options.origin) { @add_wrapped(edit picture, note) }
+  }
+
+  for slot in slots {
     for lane in @plan.lanes {
       note = @plan.pen.note(lane.history, slot) else continue
       time = ruler.time_label(slot.time, @options.origin)

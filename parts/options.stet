@@ -1,4 +1,5 @@
 // What the caller can choose about a picture.
+import ./events { Event }
 import ./glyphs { Charset }
 import ./scale { Positive, Scale }
 import ./text { printable }
@@ -19,6 +20,8 @@ pub data Options {
   // gap mark allow.
   idle_width: Positive = 24,
   charset: Charset = :unicode,
+  // Times to point at, in any order. Each gets a column, a numbered mark and a note.
+  events: List<Event> = [],
 }
 
 pub fn Options.heading(self) -> Text {

@@ -2,6 +2,7 @@
 part plan_lemmas
 
 import unicode { display_width }
+import ./events { Events }
 import ./history { History, value_at }
 import ./layout { Interval, Label, Page }
 import ./options { Options }
@@ -20,6 +21,7 @@ pub data Margin { name_width: Int, level_width: Int }
 
 pub type Plan {
   pub readonly lanes: List<Lane>,
+  pub readonly events: Events,
   pub readonly margin: Margin,
   pub readonly pen: Pen,
   pub readonly scale: Scale,
@@ -35,9 +37,10 @@ pub type Plan {
     lane.is_tall == lane.history.changes.any(change => change.value is :on | :off)
   }
 
-// Returns none if no track has any record.
+// Returns none if there are no records and no events.
 pub fn Plan.of(tracks: [Track], options: Options) -> Plan? {
-  claim (result is none) == every track in tracks { track.changes.is_empty() }
+  claim (result is none)
+    == (options.events.is_empty() and every track in tracks { track.changes.is_empty() })
   claim if result is some(plan) {
     plan.lanes.size == tracks.size
       and every t, track in tracks { plan.lanes[t].history.is_of(track.changes) }
@@ -77,7 +80,9 @@ pub fn Plan.of(tracks: [Track], options: Options) -> Plan? {
   claim if result is some(plan) { plan.compresses_idle_time(options) }
 
   histories = tracks.map(track => History(track.changes))
-  moments = history.moments(histories, history.bounds(tracks))
+  events = Events(options.events)
+  landmarks = history.bounds(tracks) + options.events.map(event => event.at)
+  moments = history.moments(histories, landmarks)
   lanes = lanes_of(tracks, histories)
   margin = Margin(lanes, options)
   width = options.width - margin.name_width - margin.level_width
@@ -89,7 +94,7 @@ pub fn Plan.of(tracks: [Track], options: Options) -> Plan? {
     needs_room(layout.widest_room(interval.labels), moments[i], lanes, pen, options.origin)
   }
 
-  Plan { lanes, margin, pen, scale, panels: arrange(moments, intervals, scale, page) }
+  Plan { lanes, events, margin, pen, scale, panels: arrange(moments, intervals, scale, page) }
 }
 
 fn lanes_of(tracks: [Track], take histories: List<History>) -> List<Lane> {

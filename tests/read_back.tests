@@ -369,7 +369,8 @@ test "any text, times and options give clean lines that fit" (
   options: Options,
 ) {
   picture = draw(tracks, Options { ..options, width })
-  expect picture.is_empty() == tracks.all(track => track.changes.is_empty())
+  expect picture.is_empty()
+    == (options.events.is_empty() and tracks.all(track => track.changes.is_empty()))
   expect picture.is_empty() or picture.ends_with("\n")
   for line in picture.lines() {
     expect not line.ends_with(" ")
