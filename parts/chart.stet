@@ -53,6 +53,8 @@ fn Chart.panel(self, slots: [Slot]) -> Text {
     proof rows_stay(before, text.bytes)
   }
 
+  marks = @plan.events.draw(slots, @options.charset)
+  if not marks.text.is_empty() { @add_row(edit text, "", "", marks.text) }
   text
 }
 

@@ -1,5 +1,7 @@
 // The times that the caller points at, such as when a test failed, and their numbers.
-import ./ruler { time_label }
+import ./glyphs { Charset }
+import ./ruler { Slot, time_label }
+import ./strip { Strip }
 import ./text { printable }
 
 // Something that happened at this time, and the words that say what.
@@ -18,6 +20,28 @@ pub fn Events.new(listed: [Event]) -> Events {
 fn Events.indexes_at(self, time: Int) -> (Int, Int) {
   first = @in_order.partition_point(event => event.at < time)
   (first, @in_order.partition_point(event => event.at <= time))
+}
+
+// What follows the pointer at this time, if any event is there: "1", or "2-4" for several.
+fn Events.numbers_at(self, time: Int) -> Text? {
+  (first, end) = @indexes_at(time)
+  if first == end { none } else if first + 1 == end { "{end}" } else { "{first + 1}-{end}" }
+}
+
+// Returns the columns that the mark at this time needs, for its pointer, its numbers and a space.
+pub fn Events.mark_room(self, time: Int) -> Size? { (try @numbers_at(time)).size + 2 }
+
+// Draws the row of marks under a panel. It's empty if the panel has no events.
+pub fn Events.draw(self, slots: [Slot], charset: Charset) -> Strip {
+  var row = Strip(charset)
+  for slot in slots {
+    numbers = @numbers_at(slot.time) else continue
+    if row.columns > slot.start { panic("the layout leaves room for each mark") }
+    for _ in row.columns..slot.start { row.put(:blank) }
+    row.put_labeled(:pointer, numbers)
+  }
+
+  row
 }
 
 // Returns a note with the caption of each event at this time.

@@ -19,6 +19,7 @@ pub table Glyph | unicode: Str | ascii: Str {
   band_change   | "╪"          | "|"
   band_end      | "╡"          | "|"
   flicker       | "║"          | "!"
+  pointer       | "^"          | "^"
   ellipsis      | "…"          | "..."
   arrow         | "→"          | "->"
 }

@@ -7,9 +7,13 @@ pub const narrowest = 2
 // A gap gets two extra columns, so that its mark is clear of the labels and the values.
 const gap_margin = 2
 
-// Text that's on show during an interval. It's written at the start of the interval `since`, or of
-// the panel if that's later, and takes `room` columns. If it `ends`, the next moment replaces it.
-pub data Label { since: Size, room: Size, ends: Bool }
+// Text that's on show during an interval. It's written at the start of the interval `since`, and
+// takes `room` columns. If it `ends`, the next moment replaces it. If it `repeats`, it's written
+// again at the start of each later panel.
+pub data Label { since: Size, room: Size, ends: Bool, repeats: Bool = true }
+
+// Whether it's written in the panel that begins with the interval `first`.
+fn Label.is_written(self, first: Size) -> Bool { @repeats or @since >= first }
 
 pub data Interval { span: Span, labels: List<Label> }
 
@@ -83,6 +87,7 @@ fn fill_panel(intervals: [Interval], first: Size, scale: Scale, page: Page) -> P
 
       invariant narrowest <= needed <= needed_if_last <= widest_room(interval.labels)
 
+      if not label.is_written(first) { continue }
       overhang = label.room - (start - edges[max(label.since - first, 0)])
       needed_if_last = max(needed_if_last, overhang)
       if label.ends { needed = max(needed, overhang) }
@@ -180,6 +185,7 @@ spec fn replaced_labels_fit(intervals: [Interval], first: Size, edges: [Int]) ->
 
 // The label is written at one of the `starts`, and is over by the column `end`.
 spec fn fits(label: Label, first: Size, starts: [Int], end: Int) -> Bool {
+  if label.since < first and not label.repeats { return true }
   written = max(label.since - first, 0)
   written < starts.size and starts[written] + label.room <= end
 }

@@ -41,6 +41,17 @@ test "a label that crosses into another panel has room in both" {
     == [Panel { first: 0, edges: [0, 4, 7, 19] }, Panel { first: 3, edges: [0, 15, 17] }]
 }
 
+test "a label that doesn't repeat needs no room in the next panel" {
+  var intervals = intervals_at([0, 4, 7, 17, 19])
+  for i in 1..=3 {
+    intervals[i].labels.push(Label { since: 1, room: 15, ends: i == 3, repeats: false })
+  }
+
+  add_label(edit intervals, 3, 3, room: 4)
+  expect lay_out(intervals, one_to_one, page)
+    == [Panel { first: 0, edges: [0, 4, 7, 19] }, Panel { first: 3, edges: [0, 4, 6] }]
+}
+
 test "an interval that's wider than the page is compressed, whatever counts as idle" {
   panels = lay_out(intervals_at([0, 20, 41]), one_to_one, Page { width: 20, idle_width: 99 })
   expect panels == [Panel { first: 0, edges: [0, 20] }, Panel { first: 1, edges: [0, 4, 6] }]

@@ -87,7 +87,7 @@ pub fn Plan.of(tracks: [Track], options: Options) -> Plan? {
   margin = Margin(lanes, options)
   width = options.width - margin.name_width - margin.level_width
   pen = Pen { charset: options.charset, start: try moments.first(), width }
-  intervals = intervals_between(moments, lanes, pen, options.origin)
+  intervals = intervals_between(moments, lanes, events, pen, options.origin)
   page = Page { width, idle_width: options.idle_width }
   scale = options.scale else zoom.best_scale(intervals, page)
   prove every i, interval in intervals {
@@ -121,7 +121,13 @@ fn Margin.new(lanes: [Lane], options: Options) -> Margin {
 }
 
 // Lists what has to be shown from each moment to the next.
-fn intervals_between(moments: [Int], lanes: [Lane], pen: Pen, origin: Int) -> List<Interval> {
+fn intervals_between(
+  moments: [Int],
+  lanes: [Lane],
+  events: Events,
+  pen: Pen,
+  origin: Int,
+) -> List<Interval> {
   proved require history.is_rising(moments)
   claim has_spans_of(result, moments, pen.start)
   claim asks_only_for_labels(result, moments, lanes, pen, origin)
@@ -137,9 +143,7 @@ fn intervals_between(moments: [Int], lanes: [Lane], pen: Pen, origin: Int) -> Li
     changes = lane.history.changes
     for n, change in changes {
       room = pen.label_room(change.value) else continue
-      since = moments.partition_point(time => time < change.at)
-      next = changes.get(n + 1)
-      until = next.map(c => moments.partition_point(time => time < c.at)) else moments.size
+      (since, until) = indexes_between(moments, change.at, changes.get(n + 1)?.at)
       for index in since..until {
         prove value_at(changes, moments[index]) == change.value
         intervals[index].labels.push(Label { since, room, ends: index + 1 == until })
@@ -147,7 +151,22 @@ fn intervals_between(moments: [Int], lanes: [Lane], pen: Pen, origin: Int) -> Li
     }
   }
 
+  // Like a state's label, a mark can run past other moments, as far as the next mark.
+  for n, event in events.in_order {
+    room = events.mark_room(event.at) else continue
+    (since, until) = indexes_between(moments, event.at, events.in_order.get(n + 1)?.at)
+    for index in since..until {
+      intervals[index].labels.push(Label { since, room, ends: index + 1 == until, repeats: false })
+    }
+  }
+
   intervals
+}
+
+// The index of the first moment from `start` on, and of the first from `end` on, if there's an end.
+fn indexes_between(moments: [Int], start: Int, end: Int?) -> (Int, Int) {
+  since = moments.partition_point(time => time < start)
+  (since, end.map(limit => moments.partition_point(time => time < limit)) else moments.size)
 }
 
 fn elapsed(start: Int, time: Int) -> u64 { u64(i128(time) - start) }

@@ -26,12 +26,13 @@ pub fn Strip.put(edit self, glyph: Glyph) {
   @cells = proof_only(@cells + [Cell { glyph, label: none }])
 }
 
-// Adds a glyph, and then a label with a space on each side.
+// Adds a glyph, and then a label with a space on each side. A pointer has no space before its
+// label.
 pub fn Strip.put_labeled(edit self, glyph: Glyph, label: Text) {
   claim (old @cells + [Cell { glyph, label }]).is_prefix_of(@cells) and @charset == old @charset
   claim every cell in @cells[old @columns + 1..] { cell == Cell { glyph: none, label: none } }
 
-  padded = " {label} "
+  padded = if glyph == :pointer { "{label} " } else { " {label} " }
   width = display_width(padded)
   @text.add(glyph.text(@charset))
   @text.add(padded)
@@ -46,5 +47,6 @@ pub fn Strip.put_labeled(edit self, glyph: Glyph, label: Text) {
 spec fn Cell.spelling(self, charset: Charset) -> [u8] {
   glyph = @glyph else return []
   label = @label else return glyph.text(charset).bytes
+  if glyph == :pointer { return glyph.text(charset).bytes + label.bytes + [' '] }
   glyph.text(charset).bytes + [' '] + label.bytes + [' ']
 }
