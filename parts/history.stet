@@ -3,6 +3,9 @@ part history_lemmas
 
 import ./track { Change, Track, Value }
 
+// A stretch of time, which includes both its ends.
+pub data Window { start: Int, end: Int }
+
 // A track's real changes, oldest first. Before the first of them its value is unknown.
 pub type History { pub readonly changes: List<Change> }
   claim is_in_order(@changes) and has_no_repeats(@changes)
@@ -109,6 +112,13 @@ pub fn History.changes_at(self, time: Int) -> [Change] {
   start = @changes.partition_point(change => change.at < time)
   end = @changes.partition_point(change => change.at <= time)
   @changes[start..end]
+}
+
+// The changes that are strictly between two times. If one is none, there's no limit on that side.
+pub fn History.changes_between(self, after: Int?, before: Int?) -> [Change] {
+  start = after.map(time => @changes.partition_point(change => change.at <= time)) else 0
+  later = @changes[start..]
+  later[..before.map(time => later.partition_point(change => change.at < time)) else later.size]
 }
 
 // What a track did at one moment. It passed through the `brief` values without any time going by.
