@@ -4,6 +4,7 @@ pub module
 
 import ./parts/chart
 import ./parts/events
+import ./parts/focus
 import ./parts/glyphs
 import ./parts/options
 import ./parts/scale
@@ -14,6 +15,8 @@ pub type Change = track.Change
 pub type Track = track.Track
 pub type Options = options.Options
 pub type Event = events.Event
+pub type Focus = focus.Focus
+pub type Reach = focus.Reach
 pub type Width = options.Width
 pub type Scale = scale.Scale
 pub type Positive = scale.Positive

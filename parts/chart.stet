@@ -8,8 +8,8 @@ import ./plan { Lane, Plan }
 import ./ruler { Slot, is_marked }
 import ./strip { Strip }
 import ./text { fenced, printable, wrap }
-import ./trace { Tier }
-import ./track { Track }
+import ./trace { Tier, draws_shade }
+import ./track { Change, Track }
 
 type Chart { plan: Plan, options: Options }
 
@@ -24,7 +24,9 @@ pub fn draw(tracks: [Track], options: Options) -> Text {
     invariant has_panels(picture.bytes, chart.plan, chart.plan.panels[..index])
 
     spec before = picture.bytes
-    if index > 0 { picture.add("\n") }
+    previous = chart.plan.panels.get(index - 1)?.last()?.time
+    chart.add_not_shown(edit picture, previous, slots[0].time)
+    begin_paragraph(edit picture)
     panel = chart.panel(slots)
     picture.add(panel)
     spec drawn = picture.bytes
@@ -33,6 +35,7 @@ pub fn draw(tracks: [Track], options: Options) -> Text {
     proof panels_stay(drawn, picture.bytes, chart.plan, chart.plan.panels[..index + 1])
   }
 
+  chart.add_not_shown(edit picture, chart.plan.panels.last()?.last()?.time, none)
   chart.add_legend(edit picture)
   picture
 }
@@ -90,16 +93,39 @@ fn Chart.add_notes(self, edit picture: Text, slots: [Slot]) {
   }
 }
 
+// Counts the changes that are strictly between two panels' times, or before or after them all.
+// There are none between the panels of one window.
+fn Chart.add_not_shown(self, edit picture: Text, after: Int?, before: Int?) {
+  claim (old picture).bytes.is_prefix_of(picture.bytes)
+
+  counts = @plan.lanes.filter_map(lane => {
+    "{lane.name} {try count_of(lane.history.changes_between(after, before), @options.origin)}"
+  })
+
+  if counts.is_empty() { return }
+  begin_paragraph(edit picture)
+  @add_wrapped(edit picture, "Not shown: {counts.join("; ")}")
+}
+
+// Says how many changes there are and when, if there are any.
+fn count_of(changes: [Change], origin: Int) -> Text? {
+  first = ruler.time_label((try changes.first()).at, origin)
+  last = ruler.time_label((try changes.last()).at, origin)
+  count = if changes.size == 1 { "1 change" } else { "{changes.size} changes" }
+  if first == last { "{count} at {first}" } else { "{count} from {first} to {last}" }
+}
+
 fn Chart.add_legend(self, edit picture: Text) {
   claim (old picture).bytes.is_prefix_of(picture.bytes)
 
   fits = Set.of(@plan.panels.flat_map(slots => slots.map(slot => slot.fit)))
-  has_unknown = @plan.lanes.any(lane => @plan.pen.draws_shade(lane.history))
+  has_unknown =
+    @plan.lanes.any(lane => @plan.windows.any(window => draws_shade(lane.history, window)))
   unit = printable(@options.unit)
   legend = Legend { scale: @plan.scale, unit, origin: @options.origin, fits, has_unknown }
   entries = legend.entries(@options.charset)
   if entries.is_empty() { return }
-  picture.add("\n")
+  begin_paragraph(edit picture)
 
   // The entries share a line if they can, and otherwise each starts its own.
   together = entries.join(", ")
@@ -122,6 +148,10 @@ fn Chart.add_wrapped(self, edit picture: Text, words: Str) {
   claim (old picture).bytes.is_prefix_of(picture.bytes)
 
   for line in wrap(words, @options.width) { add_line(edit picture, fenced(line.trim_end())) }
+}
+
+fn begin_paragraph(edit picture: Text) {
+  if not picture.is_empty() { picture.push('\n') }
 }
 
 fn add_line(edit picture: Text, line: Str) {

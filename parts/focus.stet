@@ -43,3 +43,7 @@ fn are_apart(earlier: Window, later: Window, histories: [History]) -> Bool {
   earlier.end < later.start
     and histories.any(history => not history.changes_between(earlier.end, later.start).is_empty())
 }
+
+pub fn is_last_in_window(windows: [Window], time: Int) -> Bool {
+  windows.get(windows.partition_point(window => window.end < time))?.end == time
+}

@@ -6,6 +6,8 @@ import ./track { Change, Track, Value }
 // A stretch of time, which includes both its ends.
 pub data Window { start: Int, end: Int }
 
+pub fn Window.has(self, time: Int) -> Bool { @start <= time <= @end }
+
 // A track's real changes, oldest first. Before the first of them its value is unknown.
 pub type History { pub readonly changes: List<Change> }
   claim is_in_order(@changes) and has_no_repeats(@changes)
@@ -109,8 +111,12 @@ pub fn History.changes_at(self, time: Int) -> [Change] {
     if change.at == time { result.has(change) }
   }
 
-  start = @changes.partition_point(change => change.at < time)
-  end = @changes.partition_point(change => change.at <= time)
+  @changes_in(Window { start: time, end: time })
+}
+
+pub fn History.changes_in(self, window: Window) -> [Change] {
+  start = @changes.partition_point(change => change.at < window.start)
+  end = @changes.partition_point(change => change.at <= window.end)
   @changes[start..end]
 }
 
@@ -154,8 +160,9 @@ pub fn History.step_at(self, time: Int) -> Step {
 
 pub fn Step.is_change(self) -> Bool { @before != @after or not @brief.is_empty() }
 
-// Returns the distinct times at which something changed, in order, along with the `extra` ones.
-pub fn moments(histories: [History], extra: [Int]) -> List<Int> {
+// Returns the distinct times in the windows at which something changed, in order, along with the
+// `extra` ones.
+pub fn moments(histories: [History], windows: [Window], extra: [Int]) -> List<Int> {
   claim is_rising(result)
   claim every time in extra { result.has(time) }
   claim every time in result {
@@ -168,7 +175,9 @@ pub fn moments(histories: [History], extra: [Int]) -> List<Int> {
 
   var times = copy extra
   for history in histories {
-    for change in history.changes { times.push(change.at) }
+    for window in windows {
+      for change in history.changes_in(window) { times.push(change.at) }
+    }
   }
 
   times.sort()

@@ -27,7 +27,9 @@ test "the moments are the times of changes, and the first and last that were rec
     Track("b", [(7, :off), (3, :on)]),
   ]
 
-  expect moments(tracks.map(track => History(track.changes)), bounds(tracks)) == [0, 3, 7, 20]
+  histories = tracks.map(track => History(track.changes))
+  expect moments(histories, [Window { start: 0, end: 20 }], bounds(tracks)) == [0, 3, 7, 20]
+  expect moments(histories, [Window { start: 4, end: 7 }], [5]) == [5, 7]
   expect bounds([Track("empty")]).is_empty()
 }
 

@@ -54,7 +54,7 @@ pub fn lay_out(intervals: [Interval], scale: Scale, page: Page) -> List<Panel> {
   panels
 }
 
-// Takes as many intervals as fit, starting from `first`.
+// Takes as many intervals as fit, starting from `first`. One that's open-ended is the last.
 fn fill_panel(intervals: [Interval], first: Size, scale: Scale, page: Page) -> Panel {
   proved require first < intervals.size and labels_can_fit(intervals, page)
   claim result.first == first and first + result.edges.size - 1 <= intervals.size
@@ -98,6 +98,7 @@ fn fill_panel(intervals: [Interval], first: Size, scale: Scale, page: Page) -> P
     if width_if_last > page.width - start { break }
     edges.push(start + width)
     right_edge = start + width_if_last
+    if interval.span.end is none { break }
   }
 
   edges[edges.size - 1] = right_edge

@@ -56,3 +56,10 @@ test "an interval that's wider than the page is compressed, whatever counts as i
   panels = lay_out(intervals_at([0, 20, 41]), one_to_one, Page { width: 20, idle_width: 99 })
   expect panels == [Panel { first: 0, edges: [0, 20] }, Panel { first: 1, edges: [0, 4, 6] }]
 }
+
+test "an open-ended interval ends its panel" {
+  var intervals = intervals_at([0, 3, 50, 54])
+  intervals[1].span.end = none
+  expect lay_out(intervals, one_to_one, page)
+    == [Panel { first: 0, edges: [0, 3, 5] }, Panel { first: 2, edges: [0, 4, 6] }]
+}

@@ -1,5 +1,6 @@
 // What the caller can choose about a picture.
 import ./events { Event }
+import ./focus { Focus }
 import ./glyphs { Charset }
 import ./scale { Positive, Scale }
 import ./text { printable }
@@ -22,6 +23,8 @@ pub data Options {
   charset: Charset = :unicode,
   // Times to point at, in any order. Each gets a column, a numbered mark and a note.
   events: List<Event> = [],
+  // If there are events, only the time around them is drawn, and the other changes are counted.
+  focus: Focus? = none,
 }
 
 pub fn Options.heading(self) -> Text {

@@ -3,7 +3,8 @@ part plan_lemmas
 
 import unicode { display_width }
 import ./events { Events }
-import ./history { History, value_at }
+import ./focus
+import ./history { History, Window, value_at }
 import ./layout { Interval, Label, Page }
 import ./options { Options }
 import ./ruler { Slot, is_panel }
@@ -22,6 +23,7 @@ pub data Margin { name_width: Int, level_width: Int }
 pub type Plan {
   pub readonly lanes: List<Lane>,
   pub readonly events: Events,
+  pub readonly windows: List<Window>,
   pub readonly margin: Margin,
   pub readonly pen: Pen,
   pub readonly scale: Scale,
@@ -81,20 +83,41 @@ pub fn Plan.of(tracks: [Track], options: Options) -> Plan? {
 
   histories = tracks.map(track => History(track.changes))
   events = Events(options.events)
-  landmarks = history.bounds(tracks) + options.events.map(event => event.at)
-  moments = history.moments(histories, landmarks)
+  bounds = history.bounds(tracks)
+  event_times = options.events.map(event => event.at)
+  extent = try extent_of(bounds + event_times)
+  windows = focus.windows(extent, options.focus, events, histories)
+  moments = history.moments(histories, windows, landmarks(windows, bounds, event_times))
   lanes = lanes_of(tracks, histories)
   margin = Margin(lanes, options)
   width = options.width - margin.name_width - margin.level_width
-  pen = Pen { charset: options.charset, start: try moments.first(), width }
-  intervals = intervals_between(moments, lanes, events, pen, options.origin)
+  pen = Pen { charset: options.charset, start: extent.start, width }
+  intervals = intervals_between(moments, windows, lanes, events, pen, options.origin)
   page = Page { width, idle_width: options.idle_width }
   scale = options.scale else zoom.best_scale(intervals, page)
   prove every i, interval in intervals {
     needs_room(layout.widest_room(interval.labels), moments[i], lanes, pen, options.origin)
   }
 
-  Plan { lanes, events, margin, pen, scale, panels: arrange(moments, intervals, scale, page) }
+  Plan {
+    lanes,
+    events,
+    windows,
+    margin,
+    pen,
+    scale,
+    panels: arrange(moments, intervals, scale, page),
+  }
+}
+
+fn extent_of(times: [Int]) -> Window? { Window { start: try times.min(), end: try times.max() } }
+
+// The times that have a column even if nothing changed then.
+fn landmarks(windows: [Window], bounds: [Int], event_times: [Int]) -> List<Int> {
+  windows.map(window => window.start)
+    + windows.map(window => window.end)
+    + bounds.filter(time => windows.any(window => window.has(time)))
+    + event_times
 }
 
 fn lanes_of(tracks: [Track], take histories: List<History>) -> List<Lane> {
@@ -123,6 +146,7 @@ fn Margin.new(lanes: [Lane], options: Options) -> Margin {
 // Lists what has to be shown from each moment to the next.
 fn intervals_between(
   moments: [Int],
+  windows: [Window],
   lanes: [Lane],
   events: Events,
   pen: Pen,
@@ -133,17 +157,22 @@ fn intervals_between(
   claim asks_only_for_labels(result, moments, lanes, pen, origin)
 
   var intervals = List.filled_by(moments.size, index => {
-    end = moments.get(index + 1).map(time => elapsed(pen.start, time))
+    is_last = focus.is_last_in_window(windows, moments[index])
+    end = if is_last { none } else { elapsed(moments[0], moments[index + 1]) }
     time = Label { since: index, room: ruler.time_room(moments[index], origin), ends: true }
 
-    Interval { span: Span { start: elapsed(pen.start, moments[index]), end }, labels: [time] }
+    Interval { span: Span { start: elapsed(moments[0], moments[index]), end }, labels: [time] }
   })
 
   for lane in lanes {
     changes = lane.history.changes
     for n, change in changes {
-      room = pen.label_room(change.value) else continue
+      if change.value is not :state(_) { continue }
       (since, until) = indexes_between(moments, change.at, changes.get(n + 1)?.at)
+
+      // Measuring takes time, so it's skipped for a label that isn't drawn.
+      if since == until { continue }
+      room = pen.label_room(change.value) else panic("a state has a label")
       for index in since..until {
         prove value_at(changes, moments[index]) == change.value
         intervals[index].labels.push(Label { since, room, ends: index + 1 == until })

@@ -65,7 +65,7 @@ pub fn draw_line(slots: [Slot], charset: Charset) -> Strip {
   line
 }
 
-// The ruler stops at the last moment's tick.
+// The ruler stops at the tick of a window's last moment.
 fn Slot.ruler_end(self) -> Int {
   if @fit == :open_ended { @start + 1 } else { @end }
 }

@@ -5,11 +5,11 @@ pub type Positive = Int where it > 0
 // This many columns stand for this much time.
 pub data Scale { columns: Positive, time: Positive }
 
-// How an interval's width compares with what the scale calls for. The time after the last moment is
-// open-ended, so it has no true size.
+// How an interval's width compares with what the scale calls for. The time after a window's last
+// moment is open-ended, so it has no true size.
 pub type Fit = to_scale | widened | compressed | open_ended
 
-// The time from one moment to the next, if there's a next, counted from the picture's first moment.
+// The time from one moment to the next in its window, if any, counted from the first that's drawn.
 pub data Span { start: u64, end: u64? }
 
 // Returns the columns that a span takes when it's to scale. Its two ends are rounded, and not its

@@ -1,7 +1,7 @@
 // Draws one track across one panel.
 import unicode
 import ./glyphs { Charset, Glyph }
-import ./history { History, Step, value_at }
+import ./history { History, Step, Window, value_at }
 import ./ruler { Slot, is_row }
 import ./strip { Cell, Strip }
 import ./text { printable, printable_within }
@@ -10,7 +10,8 @@ import ./track { Value }
 // Every track has a lower row. One that's ever on or off has an upper row too.
 pub type Tier = upper | lower
 
-// `start` is the picture's first moment, and `width` is the most columns that a trace can take.
+// `start` is the unfocused picture's first moment, and `width` is the most columns that a trace can
+// take.
 pub data Pen { charset: Charset, start: Int, width: Int }
 
 pub fn has_upper_tier(history: History) -> Bool {
@@ -18,8 +19,8 @@ pub fn has_upper_tier(history: History) -> Bool {
 }
 
 // An unknown value that lasted no time is only named in a note, so it isn't shaded.
-pub fn Pen.draws_shade(self, history: History) -> Bool {
-  history.step_at(@start).after == :unknown or history.changes.any(change => {
+pub fn draws_shade(history: History, window: Window) -> Bool {
+  history.step_at(window.start).after == :unknown or history.changes_in(window).any(change => {
     change.value == :unknown and history.step_at(change.at).after == :unknown
   })
 }
