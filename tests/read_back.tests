@@ -1,7 +1,7 @@
 // Reads a picture as a person would, and compares what it says with what was recorded. It uses
 // nothing of the package's but `draw`.
 import random
-import timelines { Options, Scale, Track, Value, draw }
+import timelines { Event, Focus, Options, Scale, Track, Value, draw }
 import unicode
 
 // Times cluster, so that ties, bursts and long gaps all turn up.
@@ -30,6 +30,21 @@ type Small = Int where 1 <= it <= 30
 type NameSize = Int where 2 <= it <= 150
 type PageWidth = Int where 40 <= it <= 100
 data Record { track: TrackNumber, era: Era, offset: Offset, choice: Choice }
+data Probe { era: Era, offset: Offset, choice: Choice }
+
+// From no time at all to more than there is.
+table Distance | time: Int {
+  nothing      | 0
+  tiny         | 1
+  near         | 4
+  far          | 33
+  distant      | 4990
+  endless      | 0x7fff_ffff_ffff_ffff
+}
+
+fn events_of(probes: [Probe]) -> List<Event> {
+  probes.map(probe => Event(probe.era.start + probe.offset, probe.choice.label))
+}
 
 fn tracks_of(records: [Record], name_sizes: [NameSize; 3] = [2, 2, 2]) -> List<Track> {
   words = " with a name of many words".repeat(6)
@@ -65,13 +80,51 @@ fn values_at(track: Track, time: Int) -> List<Value> {
   values
 }
 
-fn expected_times(tracks: [Track]) -> List<Int> {
-  recorded = Set.of(tracks.flat_map(track => track.changes.map(c => c.at))).keys().sorted()
-  recorded.filter(time => {
-    time == recorded.first()
-      or time == recorded.last()
-      or tracks.any(track => values_at(track, time).size > 1)
-  })
+// The time of each of a track's changes, in order, and as often as it changed then.
+fn change_times(track: Track) -> List<Int> {
+  recorded = Set.of(track.changes.map(change => change.at)).keys().sorted()
+  recorded.flat_map(time => List.filled(values_at(track, time).size - 1, time))
+}
+
+// The moments of the unfocused picture.
+fn all_times(tracks: [Track], events: [Event]) -> List<Int> {
+  recorded = tracks.flat_map(track => track.changes.map(change => change.at))
+  bounds = recorded.filter(time => time == recorded.min() or time == recorded.max())
+  Set.of(bounds + tracks.flat_map(change_times) + events.map(event => event.at)).keys().sorted()
+}
+
+// The moments of each window that's drawn.
+fn expected_windows(tracks: [Track], options: Options) -> List<List<Int>> {
+  times = all_times(tracks, options.events)
+  if times.is_empty() { return [] }
+  focus = options.focus else return [times]
+  if options.events.is_empty() { return [times] }
+
+  starts = options.events.map(e => Int(max(i128(e.at) - focus.before, times[0]))).sorted()
+  ends = options.events.map(e => Int(min(i128(e.at) + focus.after, times[times.size - 1]))).sorted()
+  changes = tracks.flat_map(change_times)
+  var windows = List<List<Int>>(), start = starts[0]
+  for n, end in ends {
+    next = starts.get(n + 1)
+    if next is some(later) and not changes.any(time => end < time < later) { continue }
+    windows.push(Set.of([start, end] + times.filter(time => start < time < end)).keys().sorted())
+    start = next else break
+  }
+
+  windows
+}
+
+// The numbers and captions of the events at a time.
+fn events_at(events: [Event], time: Int) -> List<(Int, Text)> {
+  earlier = events.count(event => event.at < time)
+  here = events.filter(event => event.at == time)
+  List.filled_by(here.size, n => (earlier + n + 1, here[n].caption))
+}
+
+fn mark_at(events: [Event], time: Int) -> Text? {
+  here = events_at(events, time)
+  (first, last) = ((try here.first()).0, (try here.last()).0)
+  if first == last { "^{first}" } else { "^{first}-{last}" }
 }
 
 // A line with one character for each column. The second half of a wide character is a NUL.
@@ -92,7 +145,7 @@ fn text_of(row: [Char]) -> Text { row.filter(c => c != '\0').map(c => "{c}").joi
 data Panel { times: List<Int>, ticks: List<Int>, rows: List<List<Char>>, notes: Text }
 
 fn read_panel(text: Str, options: Options) -> Panel {
-  drawing = text.cut('*').0
+  drawing = text.cut_text("\n^").0.cut('*').0
   rows = drawing.lines().map(line => cells(line, options.width))
   ticks = List.filled_by(options.width, column => column).filter(column => rows[1][column] == '┬')
   times = ticks.map(tick => read_time(text_of(rows[0][tick..]).cut(' ').0, options.origin))
@@ -179,10 +232,30 @@ fn check_label(panel: Panel, rest: [Char], label: Str) -> Int {
   rest.size
 }
 
-// There's a note for each run of values that took no time, and for each label that's shortened. It
-// names its time as the ruler does.
-fn check_notes(panel: Panel, tracks: [Track], origin: Int) {
+// Each event's mark begins under its tick, with a space before it. Returns the row after the marks.
+fn check_marks(panel: Panel, row: Int, events: [Event]) -> Int {
   var expected = ""
+  for n, time in panel.times {
+    mark = mark_at(events, time) else continue
+    expect expected.size < panel.ticks[n]
+    expected = expected.pad_end(panel.ticks[n]) + mark
+  }
+
+  if expected.is_empty() { return row }
+  expect text_of(panel.rows[row]).trim_end() == expected
+  row + 1
+}
+
+// There's a note for each event, and then for each run of values that took no time, and for each
+// label that's shortened. It names its time as the ruler does.
+fn check_notes(panel: Panel, tracks: [Track], events: [Event], origin: Int) {
+  var expected = ""
+  for time in panel.times {
+    for (number, caption) in events_at(events, time) {
+      expected.add("^{number} at {i128(time) - origin}: {caption}")
+    }
+  }
+
   for n, time in panel.times {
     for track in tracks {
       values = values_at(track, time)
@@ -196,6 +269,29 @@ fn check_notes(panel: Panel, tracks: [Track], origin: Int) {
   }
 
   expect panel.notes == squeezed(expected)
+}
+
+// The paragraph counts each track's changes that are strictly between these times, if any are.
+fn check_not_shown(paragraph: Str, tracks: [Track], after: i128, before: i128, origin: Int) {
+  var counts = List<Text>()
+  for track in tracks {
+    times = change_times(track).filter(time => after < time < before).map(t => i128(t) - origin)
+    if times.is_empty() { continue }
+    (first, last) = (times[0], times[times.size - 1])
+    noun = if times.size == 1 { "change" } else { "changes" }
+    when = if first == last { "at {first}" } else { "from {first} to {last}" }
+    counts.push("{track.name} {times.size} {noun} {when}")
+  }
+
+  expected = if counts.is_empty() { "" } else { "Not shown: {counts.join("; ")}" }
+  expect paragraph.trim().lines().join(" ") == expected
+}
+
+// Returns a panel's text, and that of any paragraph that follows it after a blank line.
+fn cut_not_shown(section: Str) -> (Str, Str) {
+  (panel, rest) = section.cut_text("\nNot shown:")
+  expect rest is none or panel.ends_with("\n")
+  (panel, section[panel.size..])
 }
 
 // Returns the panels' text and the legend's. Of the lines that follow a blank one, only the legend
@@ -234,7 +330,8 @@ fn Panel.stretch(self, n: Int) -> Text {
   text_of(@rows[1][@ticks[n]..@ticks.get(n + 1) else @rows[1].size]).trim_end()
 }
 
-// Any stretch of unmarked ruler is right to within a column, and each mark tells the truth.
+// In one window, any stretch of unmarked ruler is right to within a column, and each mark tells the
+// truth.
 fn check_ruler(panels: [Panel], times: [Int], scale: Scale) {
   var index = 0, error: i128 = 0
   for panel in panels {
@@ -265,13 +362,22 @@ fn check_ruler(panels: [Panel], times: [Int], scale: Scale) {
 
 // An idle interval keeps room for its labels and two columns for its mark, and no more. Any other
 // is never compressed, and is widened no further than its labels call for.
-fn check_widths(panel: Panel, tracks: [Track], times: [Int], scale: Scale, options: Options) {
+fn check_widths(
+  panel: Panel,
+  tracks: [Track],
+  times: [Int],
+  zero: Int,
+  scale: Scale,
+  options: Options,
+) {
+  var mark_room = 0
   for n, time in panel.times {
     next = times.first_where(later => later > time) else return
-    from = (i128(time) - times[0]) * scale.columns / scale.time
-    to = (i128(next) - times[0]) * scale.columns / scale.time
+    from = (i128(time) - zero) * scale.columns / scale.time
+    to = (i128(next) - zero) * scale.columns / scale.time
     time_room = "{i128(time) - options.origin} ".size
-    var widest_room = time_room
+    if mark_at(options.events, time) is some(mark) { mark_room = mark.size + 1 }
+    var widest_room = max(time_room, mark_room)
     for track in tracks {
       if values_at(track, time).last() is some(:state(label)) {
         widest_room = max(widest_room, room_for(label))
@@ -312,31 +418,47 @@ fn check_picture(tracks: [Track], options: Options) {
   expect picture.lines().all(line => unicode.display_width(line) <= options.width)
   (drawn, legend) = cut_legend(picture)
   sections = "\n{drawn}".split_text("\ntime").list()
-  panels = sections[1..].map(text => read_panel("time{text}", options))
+  panels = sections[1..].map(text => read_panel("time{cut_not_shown(text).0}", options))
 
-  times = expected_times(tracks)
-  expect panels.flat_map(panel => copy panel.times) == times
-  for panel in panels {
+  windows = expected_windows(tracks, options)
+  expect panels.flat_map(panel => copy panel.times) == windows.flatten()
+  if panels.is_empty() { return }
+
+  far = i128(u64.max_value())
+  check_not_shown(sections[0], tracks, -far, windows[0][0], options.origin)
+  first_time = all_times(tracks, options.events)[0]
+  for p, panel in panels {
     var row = 2
     for track in tracks {
       height = if track.changes.any(change => change.value is :on | :off) { 2 } else { 1 }
       row = check_name(panel, row, track.name)
-      check_trace(panel, panel.rows[row..row + height], track, times[0])
+      check_trace(panel, panel.rows[row..row + height], track, first_time)
       row += height
     }
 
+    row = check_marks(panel, row, options.events)
     expect panel.rows[row..].all(extra => text_of(extra).is_blank())
-    check_notes(panel, tracks, options.origin)
+    check_notes(panel, tracks, options.events, options.origin)
+
+    last = panel.times[panel.times.size - 1]
+    next = panels.get(p + 1).map(later => i128(later.times[0])) else far
+    check_not_shown(cut_not_shown(sections[p + 1]).1, tracks, last, next, options.origin)
   }
 
-  // A picture of a single moment has no scale.
-  scale: Scale? = if times.size > 1 { options.scale else read_scale(legend) } else { none }
-  if scale is some(used) {
-    check_ruler(panels, times, used)
-    for panel in panels { check_widths(panel, tracks, times, used, options) }
+  // A picture of single moments has no scale.
+  has_scale = windows.any(times => times.size > 1)
+  scale: Scale? = if has_scale { options.scale else read_scale(legend) } else { none }
+  for times in windows {
+    own = panels.filter(panel => times.has(panel.times[0]))
+    expect own.flat_map(panel => copy panel.times) == times
+    used = scale else continue
+    check_ruler(own, times, used)
+    for panel in own {
+      check_widths(panel, tracks, times, windows[0][0], used, options)
+    }
   }
 
-  if not times.is_empty() { check_legend(legend, drawn, scale, options.origin) }
+  check_legend(legend, drawn, scale, options.origin)
 }
 
 test "a picture says what was recorded" (
@@ -352,15 +474,62 @@ test "a picture says what was recorded" (
   check_picture(tracks_of(records, name_sizes), options)
 }
 
-test "so does a long, busy one" (seed: u64, width: PageWidth) {
-  var rng = random.new(seed), records = List<Record>()
-  for _ in 0..80 {
+test "so does one with events and a focus" (
+  records: List<Record>,
+  name_sizes: [NameSize; 3],
+  probes: List<Probe>,
+  reach: (Distance, Distance)?,
+  width: PageWidth,
+  ratio: (Small, Small)?,
+  origin: Era,
+) {
+  scale = ratio.map(((columns, time)) => Scale { columns, time })
+  focus = reach.map(((before, after)) => Focus { before: before.time, after: after.time })
+  options = Options { width, scale, origin: origin.start, events: events_of(probes), focus }
+  check_picture(tracks_of(records, name_sizes), options)
+}
+
+fn busy_records(edit rng: random.Rng, count: Int) -> List<Record> {
+  var records = List<Record>()
+  for _ in 0..count {
     era = Era.all[1 + rng.below(4)]
     choice = Choice.all[rng.below(Choice.all.size)]
     records.push(Record { track: rng.below(3), era, offset: rng.below(16), choice })
   }
 
-  check_picture(tracks_of(records), Options { width })
+  records
+}
+
+test "so does a long, busy one" (seed: u64, width: PageWidth) {
+  var rng = random.new(seed)
+  check_picture(tracks_of(busy_records(edit rng, 80)), Options { width })
+}
+
+test "and a busy one with many events and small windows" (
+  seed: u64,
+  width: PageWidth,
+  event_count: Small,
+  reach: (Offset, Offset)?,
+) {
+  var rng = random.new(seed)
+  tracks = tracks_of(busy_records(edit rng, 50))
+  probes = busy_records(edit rng, event_count)
+    .map(record => Probe { era: record.era, offset: record.offset, choice: record.choice })
+  focus = reach.map(((before, after)) => Focus { before: before / 3, after: after / 3 })
+  check_picture(tracks, Options { width, events: events_of(probes), focus })
+}
+
+test "a focus with no events, or one that takes in everything, changes nothing" (
+  records: List<Record>,
+  probes: List<Probe>,
+  focus: Focus,
+) {
+  tracks = tracks_of(records.filter(record => record.era is not :dawn | :dusk))
+  expect draw(tracks, Options { focus }) == draw(tracks)
+
+  events = events_of(probes.filter(probe => probe.era is not :dawn | :dusk))
+  everything = Focus { before: Int.max_value(), after: Int.max_value() }
+  expect draw(tracks, Options { events, focus: everything }) == draw(tracks, Options { events })
 }
 
 test "any text, times and options give clean lines that fit" (

@@ -1,6 +1,6 @@
 // A browser, like some terminals and editors, reverses right-to-left text along with whatever lies
 // between its words. That mustn't reach from one of the caller's texts into the rest of a picture.
-import timelines { Charset, Options, Track, Value, draw }
+import timelines { Charset, Event, Focus, Options, Track, Value, draw }
 
 // Hebrew, Arabic, N'Ko, a Hebrew and an Arabic presentation form, Phoenician, Adlam, and an Arabic
 // digit, which reverses what's around it as a letter does.
@@ -40,6 +40,12 @@ test "states with Hebrew and Arabic labels are shown in the order that they came
 
 test "a Hebrew unit doesn't reverse the times over the ruler" {
   check_order(draw([Track("led", [(0, :on), (10, :off), (30, :on)])], Options { unit: "\u{5d0}" }))
+}
+
+test "a caption doesn't reverse its note, nor a name the counts of what isn't shown" {
+  tracks = [Track("\u{5d0}", [(0, :on), (9, :off)]), Track("\u{628}", [(1, :on), (2, :off)])]
+  events = [Event(5, "\u{7ca} ".repeat(each(1, 40)))]
+  check_order(draw(tracks, Options { width: 40, events, focus: Focus { before: 1, after: 1 } }))
 }
 
 type WordSize = Int where 1 <= it <= 45
