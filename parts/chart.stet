@@ -99,7 +99,8 @@ fn Chart.add_not_shown(self, edit picture: Text, after: Int?, before: Int?) {
   claim (old picture).bytes.is_prefix_of(picture.bytes)
 
   counts = @plan.lanes.filter_map(lane => {
-    "{lane.name} {try count_of(lane.history.changes_between(after, before), @options.origin)}"
+    count = try count_of(lane.history.changes_between(after, before), @options.origin)
+    "{lane.name} {count}"
   })
 
   if counts.is_empty() { return }

@@ -123,8 +123,8 @@ pub fn History.changes_in(self, window: Window) -> [Change] {
 // The changes that are strictly between two times. If one is none, there's no limit on that side.
 pub fn History.changes_between(self, after: Int?, before: Int?) -> [Change] {
   start = after.map(time => @changes.partition_point(change => change.at <= time)) else 0
-  later = @changes[start..]
-  later[..before.map(time => later.partition_point(change => change.at < time)) else later.size]
+  end = before.map(time => @changes.partition_point(change => change.at < time)) else @changes.size
+  if start < end { @changes[start..end] } else { [] }
 }
 
 // What a track did at one moment. It passed through the `brief` values without any time going by.

@@ -1,6 +1,6 @@
 // Draws traces of many shapes, and checks that none takes much longer than a plain one with as many
 // records. Work that grows faster than the input shows up here, on a fast machine or a slow one.
-import timelines { Options, Track, Value }
+import timelines { Event, Focus, Options, Track, Value }
 
 const record_count = 50_000
 
@@ -61,6 +61,16 @@ fn main() -> u8 {
     tracks = [alternating(:off, :on, timing), Track(long, [(-record_count, :state(long))])]
     endless = Options { width: Int.max_value(), unit: long }
     if not is_prompt("long texts, {timing}", tracks, endless, limit) { slow += 1 }
+
+    // There's an event at every other record, so a focus can leave a change between any two.
+    events = List.filled_by(record_count / 2, n => Event(time_of(timing, 2 * n), "probe"))
+    busy = [alternating(:on, :state("busy"), timing)]
+    for reach in [0, 1, record_count] {
+      options = Options { events, focus: Focus { before: reach, after: reach } }
+      if not is_prompt("events and a focus of {reach}, {timing}", busy, options, limit) {
+        slow += 1
+      }
+    }
   }
 
   if slow == 0 { 0 } else { 1 }
