@@ -1,17 +1,20 @@
 // The spec's rules, from the caller's records to the text that `draw` returns.
-import ./parts/chart { has_lane, has_row, has_ruler, has_trace, rows_are_in_picture }
-import ./parts/history { is_real_change, value_at }
-import ./parts/plan { Lane, Plan, has_slot, time_after }
+import ./parts/chart { has_lane, has_pointers, has_row, has_ruler, has_trace, rows_are_in_picture }
+import ./parts/events { numbers_of, points_at }
+import ./parts/focus { are_drawn, reaches }
+import ./parts/history { Window, is_in_window, is_real_change, value_at }
+import ./parts/plan { Lane, Plan, has_one_place, has_slot, no_change_is_skipped, time_after }
 import ./parts/ruler { Slot, is_marked }
 import ./parts/scale { Fit }
 import ./parts/strip { Cell, Strip }
 import ./parts/trace { Tier, is_edge }
-import ./timelines { Options, Track, Value, draw }
+import ./timelines { Change, Event, Options, Track, Value, draw }
 
-// A recorded change has a slot, and a row of its track has an edge in that slot's first column.
-// Only the values that a picture opens with go without an edge.
+// A recorded change that's in focus has a slot, and a row of its track has an edge in that slot's
+// first column. Only the values that the unfocused picture opens with go without an edge.
 pub proof fn no_change_goes_missing(tracks: [Track], options: Options, t: Size, index: Size) {
   require t < tracks.size and is_real_change(tracks[t].changes, index)
+  require is_in_focus(tracks[t].changes[index].at, options)
 
   spec time = tracks[t].changes[index].at
 
@@ -28,9 +31,112 @@ pub proof fn no_change_goes_missing(tracks: [Track], options: Options, t: Size, 
 
   if Plan.of(tracks, options) is some(plan) and draw(tracks, options) returns picture {
     prove plan.lanes[t].history.changes.any(change => change.at == time)
+    prove has_slot(plan.panels, time) by { only_focus_is_drawn(tracks, options, t, index) }
     prove every p, slots in plan.panels {
       has_trace(picture.bytes, plan, plan.lanes[t], slots, :lower)
     } by {
+      rows_are_in_picture(picture.bytes, plan, p)
+    }
+  }
+}
+
+// With no focus, or no events, all time is in focus.
+spec fn is_in_focus(time: Int, options: Options) -> Bool {
+  focus = options.focus else return true
+  options.events.is_empty()
+    or any event in options.events { event.at - focus.before <= time <= event.at + focus.after }
+}
+
+// A change that's out of focus has no slot.
+pub proof fn only_focus_is_drawn(tracks: [Track], options: Options, t: Size, index: Size) {
+  require t < tracks.size and is_real_change(tracks[t].changes, index)
+
+  spec time = tracks[t].changes[index].at
+
+  claim if Plan.of(tracks, options) returns some(plan) {
+    has_slot(plan.panels, time) == is_in_focus(time, options)
+  }
+
+  if Plan.of(tracks, options) is some(plan) {
+    prove plan.lanes[t].history.changes.has(tracks[t].changes[index])
+    histories = plan.lanes.map(lane => lane.history)
+    prove histories[t] == plan.lanes[t].history
+    prove every event: Event { plan.events.in_order.has(event) == options.events.has(event) }
+    prove every extent: Window {
+      if are_drawn(plan.windows, extent, options.focus, plan.events.in_order, histories)
+          and is_in_window(plan.windows, time)
+          and options.focus is some(focus)
+          and options.events.size > 0 {
+        any event in plan.events.in_order { reaches(focus, event, time) }
+      }
+    }
+
+    prove is_in_window(plan.windows, time) == is_in_focus(time, options)
+  }
+}
+
+// A change that has a slot isn't counted as left out, and any other is counted in exactly one
+// place.
+pub proof fn each_change_is_drawn_or_counted_once(plan: Plan, lane: Lane, change: Change) {
+  require plan.lanes.has(lane) and lane.history.changes.has(change)
+  claim has_slot(plan.panels, change.at)
+    != any place in 0..=plan.panels.size { plan.left_out(lane.history, place).has(change) }
+  claim every place in 0..=plan.panels.size {
+    every other in 0..place {
+      not (plan.left_out(lane.history, place).has(change)
+        and plan.left_out(lane.history, other).has(change))
+    }
+  }
+
+  has_one_place(plan, change.at)
+}
+
+// A track doesn't change between one tick and the next, so the value in a slot is the track's for
+// all the time that the slot stands for.
+pub proof fn each_value_lasts_its_slot(tracks: [Track], options: Options, t: Size, time: Int) {
+  require t < tracks.size
+  claim if Plan.of(tracks, options) returns some(plan) {
+    every p, slots in plan.panels {
+      every n, slot in slots {
+        if time_after(plan.panels, plan.windows, p, n) is some(next) and slot.time <= time < next {
+          value_at(tracks[t].changes, time) == value_at(tracks[t].changes, slot.time)
+        }
+      }
+    }
+  }
+
+  if Plan.of(tracks, options) is some(plan) {
+    changes = plan.lanes[t].history.changes
+    prove every p, slots in plan.panels {
+      every n, slot in slots {
+        if time_after(plan.panels, plan.windows, p, n) is some(next) and slot.time <= time < next {
+          value_at(changes, time) == value_at(changes, slot.time)
+        }
+      }
+    } by {
+      no_change_is_skipped(plan, plan.lanes[t], p, n)
+    }
+  }
+}
+
+// An event's time has a slot, and a row of the picture has a pointer in that slot's first column,
+// followed by the numbers of the events at that time.
+pub proof fn each_event_is_pointed_at(tracks: [Track], options: Options, event: Event) {
+  require options.events.has(event)
+  claim if Plan.of(tracks, options) returns planned and draw(tracks, options) returns picture {
+    planned is some(plan) and any slots in plan.panels {
+      any slot in slots {
+        slot.time == event.at and any row: Strip {
+          has_row(picture.bytes, row.text) and points_at(row.cells, slot, options.events)
+        }
+      }
+    }
+  }
+
+  if Plan.of(tracks, options) is some(plan) and draw(tracks, options) returns picture {
+    prove plan.events.in_order.has(event)
+    prove numbers_of(plan.events.in_order, event.at) == numbers_of(options.events, event.at)
+    prove every p, slots in plan.panels { has_pointers(picture.bytes, plan, slots) } by {
       rows_are_in_picture(picture.bytes, plan, p)
     }
   }
@@ -80,8 +186,8 @@ proof fn lane_shows_values(picture: Str, plan: Plan, lane: Lane, slots: [Slot]) 
   }
 }
 
-// From each tick to the next, the ruler is right to within a column, or else has the mark that says
-// which way it's off.
+// From each tick to the next in its window, the ruler is right to within a column, or else has the
+// mark that says which way it's off.
 pub proof fn each_break_is_marked(tracks: [Track], options: Options) {
   claim if Plan.of(tracks, options) returns some(plan) and draw(tracks, options) returns picture {
     every p in 0..plan.panels.size { has_true_ruler(picture, plan, p) }
@@ -98,7 +204,7 @@ pub proof fn each_break_is_marked(tracks: [Track], options: Options) {
 spec fn has_true_ruler(picture: Str, plan: Plan, p: Int) -> Bool {
   0 <= p < plan.panels.size and any line: Strip {
     has_row(picture.bytes, line.text) and every n, slot in plan.panels[p] {
-      if time_after(plan.panels, p, n) is some(next) {
+      if time_after(plan.panels, plan.windows, p, n) is some(next) {
         fit_on_show(line.cells, slot).is_true(plan.scale, next - slot.time, slot.end - slot.start)
       }
     }

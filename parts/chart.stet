@@ -2,6 +2,7 @@
 part chart_lemmas
 
 import unicode { display_width }
+import ./events { points_at }
 import ./legend { Legend }
 import ./options { Options }
 import ./plan { Lane, Plan }
@@ -24,18 +25,19 @@ pub fn draw(tracks: [Track], options: Options) -> Text {
     invariant has_panels(picture.bytes, chart.plan, chart.plan.panels[..index])
 
     spec before = picture.bytes
-    previous = chart.plan.panels.get(index - 1)?.last()?.time
-    chart.add_not_shown(edit picture, previous, slots[0].time)
+    chart.add_not_shown(edit picture, place: index)
     begin_paragraph(edit picture)
+    spec begun = picture.bytes
+    proof panels_stay(before, begun, chart.plan, chart.plan.panels[..index])
     panel = chart.panel(slots)
     picture.add(panel)
     spec drawn = picture.bytes
-    proof one_more_panel(before, drawn, panel.bytes, chart.plan, chart.plan.panels[..index + 1])
+    proof one_more_panel(begun, drawn, panel.bytes, chart.plan, chart.plan.panels[..index + 1])
     chart.add_notes(edit picture, slots)
     proof panels_stay(drawn, picture.bytes, chart.plan, chart.plan.panels[..index + 1])
   }
 
-  chart.add_not_shown(edit picture, chart.plan.panels.last()?.last()?.time, none)
+  chart.add_not_shown(edit picture, place: chart.plan.panels.size)
   chart.add_legend(edit picture)
   picture
 }
@@ -57,7 +59,9 @@ fn Chart.panel(self, slots: [Slot]) -> Text {
   }
 
   marks = @plan.events.draw(slots, @options.charset)
-  if not marks.text.is_empty() { @add_row(edit text, "", "", marks.text) }
+  spec traces = text.bytes
+  if marks.columns > 0 { @add_row(edit text, "", "", marks.text) }
+  proof rows_stay(traces, text.bytes)
   text
 }
 
@@ -93,13 +97,12 @@ fn Chart.add_notes(self, edit picture: Text, slots: [Slot]) {
   }
 }
 
-// Counts the changes that are strictly between two panels' times, or before or after them all.
-// There are none between the panels of one window.
-fn Chart.add_not_shown(self, edit picture: Text, after: Int?, before: Int?) {
+// Counts the changes that are left out before the panel at this index, or after the last.
+fn Chart.add_not_shown(self, edit picture: Text, place: Size) {
   claim (old picture).bytes.is_prefix_of(picture.bytes)
 
   counts = @plan.lanes.filter_map(lane => {
-    count = try count_of(lane.history.changes_between(after, before), @options.origin)
+    count = try count_of(@plan.left_out(lane.history, place), @options.origin)
     "{lane.name} {count}"
   })
 
@@ -171,11 +174,24 @@ pub spec fn has_panels(picture: [u8], plan: Plan, panels: [List<Slot>]) -> Bool 
   }
 }
 
-// The text has a ruler with the slots' marks, and a trace of every track across them.
+// The text has a ruler with the slots' marks, a trace of every track across them, and a pointer at
+// each of their events.
 pub spec fn is_panel_text(text: [u8], plan: Plan, slots: [Slot]) -> Bool {
   opaque
 
-  has_ruler(text, slots) and every lane in plan.lanes { has_lane(text, plan, lane, slots) }
+  has_ruler(text, slots)
+    and has_pointers(text, plan, slots)
+    and every lane in plan.lanes { has_lane(text, plan, lane, slots) }
+}
+
+pub spec fn has_pointers(text: [u8], plan: Plan, slots: [Slot]) -> Bool {
+  every slot in slots {
+    if plan.events.in_order.any(event => event.at == slot.time) {
+      any row: Strip {
+        has_row(text, row.text) and points_at(row.cells, slot, plan.events.in_order)
+      }
+    }
+  }
 }
 
 pub spec fn has_ruler(text: [u8], slots: [Slot]) -> Bool {

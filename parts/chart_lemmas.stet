@@ -17,6 +17,7 @@ proof fn panels_stay(before: [u8], after: [u8], plan: Plan, panels: [List<Slot>]
 pub proof fn rows_are_in_picture(picture: [u8], plan: Plan, p: Int) {
   require has_panels(picture, plan, plan.panels) and 0 <= p < plan.panels.size
   claim has_ruler(picture, plan.panels[p])
+    and has_pointers(picture, plan, plan.panels[p])
     and every lane in plan.lanes { has_lane(picture, plan, lane, plan.panels[p]) }
 
   panel_is_in_picture(picture, plan, plan.panels, p)
@@ -56,7 +57,7 @@ proof fn part_is_in_whole(picture: [u8], start: Int, end: Int, plan: Plan, slots
 proof fn one_more_panel(before: [u8], after: [u8], text: [u8], plan: Plan, panels: [List<Slot>]) {
   require panels.size > 0 and has_panels(before, plan, panels[..panels.size - 1])
   require is_panel_text(text, plan, panels[panels.size - 1])
-  require after == before + text or after == before + ['\n'] + text
+  require after == before + text
   claim has_panels(after, plan, panels)
 
   start = after.size - text.size

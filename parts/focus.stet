@@ -1,6 +1,6 @@
 // Works out which stretches of time are drawn.
-import ./events { Events }
-import ./history { History, Window }
+import ./events { Event, Events }
+import ./history { History, Window, is_in_window }
 
 pub type Reach = Int where it >= 0
 
@@ -22,11 +22,21 @@ pub fn windows(
   events: Events,
   histories: [History],
 ) -> List<Window> {
+  proved require every event in events.in_order { extent.has(event.at) }
+  claim result.size > 0 and are_in_order(result)
+  claim every event in events.in_order { is_in_window(result, event.at) }
+  claim are_drawn(result, extent, focus, events.in_order, histories)
+
   asked = focus else return [extent]
   if events.in_order.is_empty() { return [extent] }
 
   var found = List<Window>()
-  for event in events.in_order {
+  for done, event in events.in_order {
+    invariant are_in_order(found)
+      and are_windows_of(asked, found, events.in_order[..done], extent, histories)
+    invariant found.last()?.end
+      == events.in_order[..done].last().map(latest => end_of(asked, latest, extent))
+
     next = asked.around(event.at, extent)
     if found.last() is some(last) and not are_apart(last, next, histories) {
       found[found.size - 1].end = next.end
@@ -45,5 +55,85 @@ fn are_apart(earlier: Window, later: Window, histories: [History]) -> Bool {
 }
 
 pub fn is_last_in_window(windows: [Window], time: Int) -> Bool {
+  proved require are_in_order(windows)
+  claim result == ends_window(windows, time)
+
   windows.get(windows.partition_point(window => window.end < time))?.end == time
+}
+
+pub spec fn ends_window(windows: [Window], time: Int) -> Bool {
+  any window in windows { window.end == time }
+}
+
+pub spec fn are_in_order(windows: [Window]) -> Bool {
+  every j in 0..windows.size {
+    every i in 0..j { windows[i].end < windows[j].start }
+  }
+}
+
+pub spec fn reaches(focus: Focus, event: Event, time: Int) -> Bool {
+  event.at - focus.before <= time <= event.at + focus.after
+}
+
+spec fn start_of(focus: Focus, event: Event, extent: Window) -> Int {
+  max(event.at - focus.before, extent.start)
+}
+
+spec fn end_of(focus: Focus, event: Event, extent: Window) -> Int {
+  min(event.at + focus.after, extent.end)
+}
+
+// With no focus or no events, the only window is the whole picture.
+pub spec fn are_drawn(
+  windows: [Window],
+  extent: Window,
+  focus: Focus?,
+  events: [Event],
+  histories: [History],
+) -> Bool {
+  opaque
+
+  if focus is some(asked) and events.size > 0 {
+    are_windows_of(asked, windows, events, extent, histories)
+  } else {
+    windows == [extent]
+  }
+}
+
+spec fn are_windows_of(
+  focus: Focus,
+  windows: [Window],
+  events: [Event],
+  extent: Window,
+  histories: [History],
+) -> Bool {
+  // Each event's own window is inside one of them.
+  covers_events = every event in events {
+    any window in windows {
+      window.start <= start_of(focus, event, extent) and end_of(focus, event, extent) <= window.end
+    }
+  }
+
+  // Each starts where some event's does, and ends where some event's does.
+  has_true_ends = every window in windows {
+    (any event in events { window.start == start_of(focus, event, extent) })
+      and any event in events { window.end == end_of(focus, event, extent) }
+  }
+
+  // Two are joined just if no change lies between them.
+  joins_only_idle_time = every history in histories {
+    every change in history.changes {
+      if is_in_window(windows, change.at) {
+        any event in events { reaches(focus, event, change.at) }
+      }
+    }
+  }
+
+  joins_all_idle_time = every n in 1..windows.size {
+    any history in histories {
+      any change in history.changes { windows[n - 1].end < change.at < windows[n].start }
+    }
+  }
+
+  covers_events and has_true_ends and joins_only_idle_time and joins_all_idle_time
 }

@@ -4,7 +4,7 @@ part history_lemmas
 import ./track { Change, Track, Value }
 
 // A stretch of time, which includes both its ends.
-pub data Window { start: Int, end: Int }
+pub data Window { start: Int, end: Int } where start <= end
 
 pub fn Window.has(self, time: Int) -> Bool { @start <= time <= @end }
 
@@ -115,6 +115,11 @@ pub fn History.changes_at(self, time: Int) -> [Change] {
 }
 
 pub fn History.changes_in(self, window: Window) -> [Change] {
+  claim every change in result { window.has(change.at) and @changes.has(change) }
+  claim every change in @changes {
+    if window.has(change.at) { result.has(change) }
+  }
+
   start = @changes.partition_point(change => change.at < window.start)
   end = @changes.partition_point(change => change.at <= window.end)
   @changes[start..end]
@@ -122,6 +127,8 @@ pub fn History.changes_in(self, window: Window) -> [Change] {
 
 // The changes that are strictly between two times. If one is none, there's no limit on that side.
 pub fn History.changes_between(self, after: Int?, before: Int?) -> [Change] {
+  claim result == @changes.filter(change => is_between(change.at, after, before))
+
   start = after.map(time => @changes.partition_point(change => change.at <= time)) else 0
   end = before.map(time => @changes.partition_point(change => change.at < time)) else @changes.size
   if start < end { @changes[start..end] } else { [] }
@@ -166,11 +173,13 @@ pub fn moments(histories: [History], windows: [Window], extra: [Int]) -> List<In
   claim is_rising(result)
   claim every time in extra { result.has(time) }
   claim every time in result {
-    extra.has(time) or any history in histories { history.changes.any(change => change.at == time) }
+    extra.has(time) or (is_in_window(windows, time) and is_change_time(histories, time))
   }
 
   claim every history in histories {
-    every change in history.changes { result.has(change.at) }
+    every change in history.changes {
+      if is_in_window(windows, change.at) { result.has(change.at) }
+    }
   }
 
   var times = copy extra
@@ -193,10 +202,24 @@ pub fn bounds(tracks: [Track]) -> List<Int> {
     every record in track.changes { result.size == 2 and result[0] <= record.at <= result[1] }
   }
 
-  claim every time in result { is_first_or_last(tracks, time) }
+  claim every time: Int { result.has(time) == is_first_or_last(tracks, time) }
 
   times = tracks.flat_map(track => track.changes.map(change => change.at))
   [times.min() else return [], times.max() else return []]
+}
+
+pub spec fn is_between(time: Int, after: Int?, before: Int?) -> Bool {
+  (if after is some(start) { start < time }) and if before is some(end) { time < end }
+}
+
+pub spec fn is_in_window(windows: [Window], time: Int) -> Bool {
+  any window in windows { window.start <= time <= window.end }
+}
+
+pub spec fn is_change_time(histories: [History], time: Int) -> Bool {
+  any history in histories {
+    any change in history.changes { change.at == time }
+  }
 }
 
 // Some record has this time, and either none is earlier or none is later.

@@ -40,6 +40,7 @@ pub fn lay_out(intervals: [Interval], scale: Scale, page: Page) -> List<Panel> {
 
   claim every panel in result { is_in_order(panel, page) and has_room(panel, intervals) }
   claim every panel in result { compresses_idle_time(panel, intervals, scale, page) }
+  claim every panel in result { stops_at_open_end(panel, intervals) }
   claim terminates
 
   var panels = List<Panel>(), next = 0
@@ -61,10 +62,12 @@ fn fill_panel(intervals: [Interval], first: Size, scale: Scale, page: Page) -> P
   claim is_in_order(result, page)
   claim has_room(result, intervals)
   claim compresses_idle_time(result, intervals, scale, page)
+  claim stops_at_open_end(result, intervals)
 
   var edges: List<Int> = [0], right_edge = 0
   for index in first..intervals.size {
     invariant every edge in edges { edge <= edges[index - first] }
+    invariant every earlier in first..index { intervals[earlier].span.end is not none }
     invariant replaced_labels_fit(intervals, first, edges)
     invariant index == first or every label in intervals[index - 1].labels {
       fits(label, first, edges[..index - first], right_edge)
@@ -133,6 +136,13 @@ pub spec fn is_in_order(panel: Panel, page: Page) -> Bool {
     and panel.edges[0] == 0
     and panel.edges[panel.edges.size - 1] <= page.width
     and every n in 1..panel.edges.size { panel.edges[n] >= panel.edges[n - 1] + 2 }
+}
+
+// Only a panel's last interval can be open-ended.
+pub spec fn stops_at_open_end(panel: Panel, intervals: [Interval]) -> Bool {
+  every index, interval in intervals {
+    if panel.first <= index < panel.end() - 1 { interval.span.end is not none }
+  }
 }
 
 pub spec fn compresses_idle_time(

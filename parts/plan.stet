@@ -2,16 +2,16 @@
 part plan_lemmas
 
 import unicode { display_width }
-import ./events { Events }
-import ./focus
-import ./history { History, Window, value_at }
+import ./events { Event, Events, numbers_of }
+import ./focus { ends_window }
+import ./history { History, Window, is_in_window, value_at }
 import ./layout { Interval, Label, Page }
 import ./options { Options }
 import ./ruler { Slot, is_panel }
 import ./scale { Scale, Span }
 import ./text { printable }
 import ./trace { Pen, has_upper_tier }
-import ./track { Track }
+import ./track { Change, Track }
 import ./zoom
 
 // A track that's ready to be drawn.
@@ -32,9 +32,17 @@ pub type Plan {
   claim every slots in @panels { is_panel(slots, @pen.width) }
   claim is_in_time_order(@panels)
   claim every lane in @lanes {
-    every change in lane.history.changes { has_slot(@panels, change.at) }
+    every change in lane.history.changes {
+      has_slot(@panels, change.at) == is_in_window(@windows, change.at)
+    }
   }
-  claim has_true_fits(@panels, @scale)
+  claim every event in @events.in_order { has_slot(@panels, event.at) }
+  claim every window in @windows {
+    has_slot(@panels, window.start) and has_slot(@panels, window.end)
+  }
+  claim every slots in @panels { is_in_one_window(slots, @windows) }
+  claim focus.are_in_order(@windows)
+  claim has_true_fits(@panels, @windows, @scale)
   claim every lane in @lanes {
     lane.is_tall == lane.history.changes.any(change => change.value is :on | :off)
   }
@@ -52,27 +60,40 @@ pub fn Plan.of(tracks: [Track], options: Options) -> Plan? {
     plan.margin.name_width + plan.margin.level_width + plan.pen.width == options.width
   }
 
-  // The picture opens at the earliest record.
+  claim if result is some(plan) { is_permutation(plan.events.in_order, options.events) }
+
+  // The unfocused picture runs from the earliest record or event to the latest, even if nothing
+  // changed then. The windows are cut from that.
   claim if result is some(plan) {
-    has_slot(plan.panels, plan.pen.start) and every track in tracks {
-      every record in track.changes { plan.pen.start <= record.at }
+    any extent: Window {
+      is_extent(extent, tracks, options.events)
+        and plan.pen.start == extent.start
+        and focus.are_drawn(
+          plan.windows,
+          extent,
+          options.focus,
+          plan.events.in_order,
+          plan.lanes.map(lane => lane.history),
+        )
     }
   }
 
-  // It runs to the latest, even if nothing changed then.
+  // The earliest and latest records have a slot if they're in a window.
   claim if result is some(plan) {
-    any end: Int {
-      has_slot(plan.panels, end) and every track in tracks {
-        every record in track.changes { record.at <= end }
+    every time: Int {
+      if history.is_first_or_last(tracks, time) and is_in_window(plan.windows, time) {
+        has_slot(plan.panels, time)
       }
     }
   }
 
-  // Between those, only a change gets a slot. So polling can't cut an idle stretch into pieces.
+  // No other repeat does. So polling can't cut an idle stretch into pieces.
   claim if result is some(plan) {
     every time: Int {
       if has_slot(plan.panels, time) {
         history.is_first_or_last(tracks, time)
+          or (any event in options.events { event.at == time })
+          or (any window in plan.windows { window.start == time or window.end == time })
           or any lane in plan.lanes { lane.history.changes.any(change => change.at == time) }
       }
     }
@@ -86,9 +107,18 @@ pub fn Plan.of(tracks: [Track], options: Options) -> Plan? {
   bounds = history.bounds(tracks)
   event_times = options.events.map(event => event.at)
   extent = try extent_of(bounds + event_times)
+  prove is_extent(extent, tracks, options.events)
   windows = focus.windows(extent, options.focus, events, histories)
   moments = history.moments(histories, windows, landmarks(windows, bounds, event_times))
+  spec all_histories = histories
   lanes = lanes_of(tracks, histories)
+  prove focus.are_drawn(
+    windows,
+    extent,
+    options.focus,
+    events.in_order,
+    lanes.map(lane => lane.history),
+  )
   margin = Margin(lanes, options)
   width = options.width - margin.name_width - margin.level_width
   pen = Pen { charset: options.charset, start: extent.start, width }
@@ -96,24 +126,57 @@ pub fn Plan.of(tracks: [Track], options: Options) -> Plan? {
   page = Page { width, idle_width: options.idle_width }
   scale = options.scale else zoom.best_scale(intervals, page)
   prove every i, interval in intervals {
-    needs_room(layout.widest_room(interval.labels), moments[i], lanes, pen, options.origin)
+    needs_room(layout.widest_room(interval.labels), moments[i], lanes, events, pen, options.origin)
   }
 
-  Plan {
-    lanes,
-    events,
-    windows,
-    margin,
-    pen,
-    scale,
-    panels: arrange(moments, intervals, scale, page),
+  panels = arrange(moments, windows, intervals, scale, page)
+  prove every time: Int { has_slot(panels, time) == moments.has(time) }
+  prove every time: Int {
+    if history.is_change_time(all_histories, time) {
+      any lane in lanes { lane.history.changes.any(change => change.at == time) }
+    }
   }
+
+  prove panels.first()?.first()?.time == moments[0]
+  prove every p, slots in panels {
+    every n, slot in slots {
+      if time_after(panels, windows, p, n) is some(next) {
+        any interval in intervals {
+          room = layout.widest_room(interval.labels)
+          needs_room(room, slot.time, lanes, events, pen, options.origin)
+            and is_cut_if_idle(
+              slot,
+              scale.columns_between(slot.time - moments[0], next - moments[0]),
+              page,
+              room,
+            )
+        }
+      }
+    }
+  }
+
+  Plan { lanes, events, windows, margin, pen, scale, panels }
+}
+
+// The changes that are left out just before a panel, or after the last if `place` is their number.
+// There are none between the panels of one window.
+pub fn Plan.left_out(self, history: History, place: Size) -> [Change] {
+  claim result == history.changes.filter(change => is_left_out(@panels, place, change.at))
+
+  history.changes_between(@panels.get(place - 1)?.last()?.time, @panels.get(place)?.first()?.time)
 }
 
 fn extent_of(times: [Int]) -> Window? { Window { start: try times.min(), end: try times.max() } }
 
 // The times that have a column even if nothing changed then.
 fn landmarks(windows: [Window], bounds: [Int], event_times: [Int]) -> List<Int> {
+  claim every time: Int {
+    result.has(time)
+      == (event_times.has(time)
+        or (bounds.has(time) and is_in_window(windows, time))
+        or any window in windows { window.start == time or window.end == time })
+  }
+
   windows.map(window => window.start)
     + windows.map(window => window.end)
     + bounds.filter(time => windows.any(window => window.has(time)))
@@ -152,9 +215,9 @@ fn intervals_between(
   pen: Pen,
   origin: Int,
 ) -> List<Interval> {
-  proved require history.is_rising(moments)
-  claim has_spans_of(result, moments, pen.start)
-  claim asks_only_for_labels(result, moments, lanes, pen, origin)
+  proved require history.is_rising(moments) and focus.are_in_order(windows)
+  claim has_spans_of(result, moments, windows)
+  claim asks_only_for_labels(result, moments, lanes, events, pen, origin)
 
   var intervals = List.filled_by(moments.size, index => {
     is_last = focus.is_last_in_window(windows, moments[index])
@@ -182,9 +245,14 @@ fn intervals_between(
 
   // Like a state's label, a mark can run past other moments, as far as the next mark.
   for n, event in events.in_order {
+    invariant asks_only_for_labels(intervals, moments, lanes, events, pen, origin)
+
     room = events.mark_room(event.at) else continue
     (since, until) = indexes_between(moments, event.at, events.in_order.get(n + 1)?.at)
     for index in since..until {
+      invariant asks_only_for_labels(intervals, moments, lanes, events, pen, origin)
+
+      prove is_mark_room(room, moments[index], events.in_order)
       intervals[index].labels.push(Label { since, room, ends: index + 1 == until, repeats: false })
     }
   }
@@ -201,9 +269,15 @@ fn indexes_between(moments: [Int], start: Int, end: Int?) -> (Int, Int) {
 fn elapsed(start: Int, time: Int) -> u64 { u64(i128(time) - start) }
 
 // Gives each moment a slot in a panel.
-fn arrange(moments: [Int], intervals: [Interval], scale: Scale, page: Page) -> List<List<Slot>> {
+fn arrange(
+  moments: [Int],
+  windows: [Window],
+  intervals: [Interval],
+  scale: Scale,
+  page: Page,
+) -> List<List<Slot>> {
   proved require moments.size > 0 and history.is_rising(moments)
-  proved require has_spans_of(intervals, moments, moments[0])
+  proved require has_spans_of(intervals, moments, windows) and fills_windows(moments, windows)
   claim every slots in result { is_panel(slots, page.width) }
   claim is_in_time_order(result)
   claim every time in moments { has_slot(result, time) }
@@ -211,10 +285,12 @@ fn arrange(moments: [Int], intervals: [Interval], scale: Scale, page: Page) -> L
     every slot in slots { moments.has(slot.time) }
   }
 
-  claim has_true_fits(result, scale)
+  claim result.size > 0 and result[0][0].time == moments[0]
+  claim every slots in result { is_in_one_window(slots, windows) }
+  claim has_true_fits(result, windows, scale)
   claim every p, slots in result {
     every n, slot in slots {
-      if time_after(result, p, n) is some(next) {
+      if time_after(result, windows, p, n) is some(next) {
         any i, interval in intervals {
           slot.time == moments[i]
             and is_cut_if_idle(
@@ -235,6 +311,10 @@ fn arrange(moments: [Int], intervals: [Interval], scale: Scale, page: Page) -> L
     slots_fill_panel(slots, laid_out[p], moments, intervals, scale, page)
   }
 
+  prove every p, slots in panels { is_in_one_window(slots, windows) } by {
+    panel_stays_in_window(slots, laid_out[p].first, moments, windows)
+  }
+
   // Each moment's slot is in the panel that its interval was laid out in.
   prove every p, panel in laid_out {
     every i, time in moments {
@@ -245,7 +325,12 @@ fn arrange(moments: [Int], intervals: [Interval], scale: Scale, page: Page) -> L
   // The next slot is that of the next moment, even across the end of a panel.
   prove every p, slots in panels {
     every n in 0..slots.size {
-      time_after(panels, p, n) == moments.get(laid_out[p].first + n + 1)
+      time_after(panels, windows, p, n)
+        == if ends_window(windows, slots[n].time) {
+          none
+        } else {
+          moments.get(laid_out[p].first + n + 1)
+        }
     }
   }
 
@@ -256,6 +341,11 @@ pub spec fn has_slot(panels: [List<Slot>], time: Int) -> Bool {
   any slots in panels {
     any slot in slots { slot.time == time }
   }
+}
+
+// The time is after the panel before this place, and before the one that's there.
+pub spec fn is_left_out(panels: [List<Slot>], place: Int, time: Int) -> Bool {
+  history.is_between(time, panels.get(place - 1)?.last()?.time, panels.get(place)?.first()?.time)
 }
 
 // An earlier moment is further left, or in an earlier panel. So no time has two slots.
@@ -269,19 +359,49 @@ pub spec fn is_in_time_order(panels: [List<Slot>]) -> Bool {
   }
 }
 
-// The time of the slot that follows a panel's nth, whether in that panel or the next.
-pub spec fn time_after(panels: [List<Slot>], p: Int, n: Int) -> Int? {
+spec fn is_extent(extent: Window, tracks: [Track], events: [Event]) -> Bool {
+  opaque
+
+  is_listed(extent.start, tracks, events)
+    and is_listed(extent.end, tracks, events)
+    and (every event in events { extent.start <= event.at <= extent.end })
+    and every track in tracks {
+      every record in track.changes { extent.start <= record.at <= extent.end }
+    }
+}
+
+spec fn is_listed(time: Int, tracks: [Track], events: [Event]) -> Bool {
+  (any event in events { event.at == time }) or any track in tracks {
+    any record in track.changes { record.at == time }
+  }
+}
+
+pub spec fn is_in_one_window(slots: [Slot], windows: [Window]) -> Bool {
+  any window in windows {
+    every slot in slots { window.start <= slot.time <= window.end }
+  }
+}
+
+// Each moment is in a window, and each window ends at a moment.
+spec fn fills_windows(moments: [Int], windows: [Window]) -> Bool {
+  (every time in moments { is_in_window(windows, time) })
+    and every window in windows { moments.has(window.end) }
+}
+
+// The time of the slot that follows a panel's nth in its window, whether in that panel or the next.
+pub spec fn time_after(panels: [List<Slot>], windows: [Window], p: Int, n: Int) -> Int? {
   slots = try panels.get(p)
+  if ends_window(windows, (try slots.get(n)).time) { return none }
   next = slots.get(n + 1) else return (try (try panels.get(p + 1)).first()).time
   next.time
 }
 
-// Each slot's fit says how its width compares with the time up to the next slot. Only the very last
-// is open-ended.
-pub spec fn has_true_fits(panels: [List<Slot>], scale: Scale) -> Bool {
+// Each slot's fit says how its width compares with the time up to the next slot. Only a window's
+// last is open-ended.
+pub spec fn has_true_fits(panels: [List<Slot>], windows: [Window], scale: Scale) -> Bool {
   every p, slots in panels {
     every n, slot in slots {
-      if time_after(panels, p, n) is some(next) {
+      if time_after(panels, windows, p, n) is some(next) {
         slot.fit.is_true(scale, next - slot.time, slot.end - slot.start)
       } else {
         slot.fit == :open_ended
@@ -290,27 +410,27 @@ pub spec fn has_true_fits(panels: [List<Slot>], scale: Scale) -> Bool {
   }
 }
 
-spec fn has_spans_of(intervals: [Interval], moments: [Int], start: Int) -> Bool {
+spec fn has_spans_of(intervals: [Interval], moments: [Int], windows: [Window]) -> Bool {
   intervals.size == moments.size and every i, interval in intervals {
-    interval.span.start == moments[i] - start
+    interval.span.start == moments[i] - moments[0]
+      and (interval.span.end is none) == ends_window(windows, moments[i])
       and if interval.span.end is some(end) {
-        i + 1 < moments.size and end == moments[i + 1] - start
-      } else {
-        i + 1 == moments.size
+        i + 1 < moments.size and end == moments[i + 1] - moments[0]
       }
   }
 }
 
-// Every slot but the last is cut if it's idle, to suit its time or one of its labels.
+// Every slot but a window's last is cut if it's idle, to suit its time or one of its labels.
 pub spec fn Plan.compresses_idle_time(self, options: Options) -> Bool {
+  zero = @panels.first()?.first()?.time else return false
   every p, slots in @panels {
     every n, slot in slots {
-      if time_after(@panels, p, n) is some(next) {
+      if time_after(@panels, @windows, p, n) is some(next) {
         width = slot.end - slot.start
-        true_width = @scale.columns_between(slot.time - @pen.start, next - @pen.start)
+        true_width = @scale.columns_between(slot.time - zero, next - zero)
         (slot.fit == :compressed) == (width < true_width)
           and if true_width > options.idle_width or true_width > @pen.width {
-            needs_room(width - 2, slot.time, @lanes, @pen, options.origin)
+            needs_room(width - 2, slot.time, @lanes, @events, @pen, options.origin)
           } else {
             width >= true_width
           }
@@ -326,10 +446,28 @@ spec fn is_cut_if_idle(slot: Slot, true_width: Int, page: Page, room: Int) -> Bo
     and if is_idle { width <= room + 2 } else { width >= true_width }
 }
 
-// The time, or the label of a track's value at that time, takes at least this many columns.
-spec fn needs_room(room: Int, time: Int, lanes: [Lane], pen: Pen, origin: Int) -> Bool {
-  room <= signed_decimal(time - origin).size + 1 or any lane in lanes {
-    pen.label_room(value_at(lane.history.changes, time)) is some(needed) and room <= needed
+// The time, the latest event's mark, or the label of a track's value at that time, takes at least
+// this many columns.
+spec fn needs_room(
+  room: Int,
+  time: Int,
+  lanes: [Lane],
+  events: Events,
+  pen: Pen,
+  origin: Int,
+) -> Bool {
+  room <= signed_decimal(time - origin).size + 1
+    or is_mark_room(room, time, events.in_order)
+    or any lane in lanes {
+      pen.label_room(value_at(lane.history.changes, time)) is some(needed) and room <= needed
+    }
+}
+
+spec fn is_mark_room(room: Int, time: Int, events: [Event]) -> Bool {
+  any n, event in events {
+    event.at <= time
+      and (n + 1 == events.size or time < events[n + 1].at)
+      and room <= numbers_of(events, event.at).size + 2
   }
 }
 
@@ -337,10 +475,13 @@ spec fn asks_only_for_labels(
   intervals: [Interval],
   moments: [Int],
   lanes: [Lane],
+  events: Events,
   pen: Pen,
   origin: Int,
 ) -> Bool {
   intervals.size == moments.size and every i, interval in intervals {
-    every label in interval.labels { needs_room(label.room, moments[i], lanes, pen, origin) }
+    every label in interval.labels {
+      needs_room(label.room, moments[i], lanes, events, pen, origin)
+    }
   }
 }

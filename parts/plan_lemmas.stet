@@ -12,13 +12,58 @@ proof fn slots_fill_panel(
   require ruler.are_slots_of(slots, panel, moments, intervals, scale)
   require layout.is_in_order(panel, page)
     and layout.compresses_idle_time(panel, intervals, scale, page)
-  require every i, interval in intervals {
-    interval.span.end is not none or i + 1 == intervals.size
-  }
-
+  require layout.stops_at_open_end(panel, intervals)
   claim is_panel(slots, page.width)
 
   prove every n, slot in slots {
     layout.is_fair_width(slot.end - slot.start, intervals[panel.first + n], scale, page)
   }
+}
+
+// A panel stops at the first moment that ends a window, so it can't get past its own window's end.
+proof fn panel_stays_in_window(slots: [Slot], first: Int, moments: [Int], windows: [Window]) {
+  require history.is_rising(moments) and fills_windows(moments, windows)
+  require slots.size > 0 and 0 <= first and first + slots.size <= moments.size
+  require every n, slot in slots { slot.time == moments[first + n] }
+  require every i in first..first + slots.size - 1 { not ends_window(windows, moments[i]) }
+  claim is_in_one_window(slots, windows)
+
+  if windows.first_where(each => each.start <= moments[first] <= each.end) is some(window) {
+    if moments.find(window.end) is some(last) { prove last >= first + slots.size - 1 }
+  }
+}
+
+// A change between two slots of a window would be in that window, and so have a slot between them.
+pub proof fn no_change_is_skipped(plan: Plan, lane: Lane, p: Int, n: Int) {
+  require plan.lanes.has(lane) and 0 <= p < plan.panels.size and 0 <= n < plan.panels[p].size
+  claim if time_after(plan.panels, plan.windows, p, n) is some(next) {
+    every change in lane.history.changes { not plan.panels[p][n].time < change.at < next }
+  }
+
+  time = plan.panels[p][n].time
+  if time_after(plan.panels, plan.windows, p, n) is some(next) {
+    prove every other: Int {
+      if has_slot(plan.panels, other) { not time < other < next }
+    }
+
+    prove any window in plan.windows { window.start <= time and next <= window.end }
+  }
+}
+
+// The places before, between and after the panels share out all the time that no panel spans.
+pub proof fn has_one_place(plan: Plan, time: Int) {
+  claim if has_slot(plan.panels, time) {
+    every place in 0..=plan.panels.size { not is_left_out(plan.panels, place, time) }
+  }
+
+  claim is_in_window(plan.windows, time)
+    or any place in 0..=plan.panels.size { is_left_out(plan.panels, place, time) }
+  claim every place in 0..=plan.panels.size {
+    every other in 0..place {
+      not (is_left_out(plan.panels, place, time) and is_left_out(plan.panels, other, time))
+    }
+  }
+
+  first_later = plan.panels.find_where(slots => time < slots[0].time) else plan.panels.size
+  prove is_in_window(plan.windows, time) or is_left_out(plan.panels, first_later, time)
 }

@@ -66,7 +66,7 @@ fn main() -> u8 {
     events = List.filled_by(record_count / 2, n => Event(time_of(timing, 2 * n), "probe"))
     busy = [alternating(:on, :state("busy"), timing)]
     for reach in [0, 1, record_count] {
-      options = Options { events, focus: Focus { before: reach, after: reach } }
+      options = Options { events: copy events, focus: Focus { before: reach, after: reach } }
       if not is_prompt("events and a focus of {reach}, {timing}", busy, options, limit) {
         slow += 1
       }
