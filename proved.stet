@@ -2,8 +2,12 @@
 import ./parts/chart { has_lane, has_pointers, has_row, has_ruler, has_trace, rows_are_in_picture }
 import ./parts/events { numbers_of, points_at }
 import ./parts/focus { are_drawn, reaches }
-import ./parts/history { Window, is_in_window, is_real_change, value_at }
-import ./parts/plan { Lane, Plan, has_one_place, has_slot, no_change_is_skipped, time_after }
+import ./parts/history {
+  Window, count_between, count_real_changes, is_between, is_in_window, is_real_change, value_at,
+}
+import ./parts/plan {
+  Lane, Plan, has_one_place, has_slot, is_left_out, no_change_is_skipped, time_after,
+}
 import ./parts/ruler { Slot, is_marked }
 import ./parts/scale { Fit }
 import ./parts/strip { Cell, Strip }
@@ -89,6 +93,31 @@ pub proof fn each_change_is_drawn_or_counted_once(plan: Plan, lane: Lane, change
   }
 
   has_one_place(plan, change.at)
+}
+
+// Each place counts as many of a track's changes as its records make there.
+pub proof fn each_count_is_right(tracks: [Track], options: Options, t: Size, place: Size) {
+  require t < tracks.size
+  claim if Plan.of(tracks, options) returns some(plan) {
+    after = plan.panels.get(place - 1)?.last()?.time
+    before = plan.panels.get(place)?.first()?.time
+    plan.left_out(plan.lanes[t].history, place).size
+      == count_real_changes(tracks[t].changes, after, before)
+  }
+
+  if Plan.of(tracks, options) is some(plan) {
+    history = plan.lanes[t].history
+    after = plan.panels.get(place - 1)?.last()?.time
+    before = plan.panels.get(place)?.first()?.time
+    prove history.has_count_of(tracks[t].changes)
+    prove plan.left_out(history, place).size == count_between(history.changes, after, before) by {
+      count_same(
+        history.changes,
+        change => is_left_out(plan.panels, place, change.at),
+        change => is_between(change.at, after, before),
+      )
+    }
+  }
 }
 
 // A track doesn't change between one tick and the next, so the value in a slot is the track's for

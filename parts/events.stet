@@ -53,6 +53,15 @@ pub fn Events.draw(self, slots: [Slot], charset: Charset) -> Strip {
     if @in_order.any(event => event.at == slot.time) { points_at(result.cells, slot, @in_order) }
   }
 
+  // Nothing else is pointed at.
+  claim every column, cell in result.cells {
+    if cell.glyph == :pointer {
+      any slot in slots {
+        slot.start == column and @in_order.any(event => event.at == slot.time)
+      }
+    }
+  }
+
   var row = Strip(charset)
   for slot in slots {
     numbers = @numbers_at(slot.time) else continue

@@ -24,7 +24,17 @@ pub spec fn History.is_of(self, recorded: [Change]) -> Bool {
     if is_real_change(recorded, i) { @changes.has(record) }
   })
     and (every change in @changes { recorded.has(change) })
-    and every time: Int { value_at(@changes, time) == value_at(recorded, time) }
+    and (every time: Int { value_at(@changes, time) == value_at(recorded, time) })
+    and @has_count_of(recorded)
+}
+
+// Any stretch of time has as many changes as the records make, even if some are just alike.
+pub spec fn History.has_count_of(self, recorded: [Change]) -> Bool {
+  opaque
+
+  every after: Int?, before: Int? {
+    count_between(@changes, after, before) == count_real_changes(recorded, after, before)
+  }
 }
 
 // Sorts the records by time. Those with the same time stay as they were listed.
@@ -38,6 +48,9 @@ fn in_order(recorded: [Change]) -> List<Change> {
   }
 
   claim every time: Int { value_at(result, time) == value_at(recorded, time) }
+  claim every after: Int?, before: Int? {
+    count_new_values(result, after, before) == count_real_changes(recorded, after, before)
+  }
 
   order = recorded.sorted_indexes((a, b) => a.at < b.at)
   sorted = order.map(i => recorded[i])
@@ -53,6 +66,12 @@ fn in_order(recorded: [Change]) -> List<Change> {
     sorting_keeps_value(sorted, recorded, order, time)
   }
 
+  prove every after: Int?, before: Int? {
+    count_new_values(sorted, after, before) == count_real_changes(recorded, after, before)
+  } by {
+    sorting_keeps_count(sorted, recorded, order, after, before)
+  }
+
   sorted
 }
 
@@ -66,12 +85,18 @@ fn without_repeats(recorded: [Change]) -> List<Change> {
 
   claim every change in result { recorded.has(change) }
   claim every time: Int { value_at(result, time) == value_at(recorded, time) }
+  claim every after: Int?, before: Int? {
+    count_between(result, after, before) == count_new_values(recorded, after, before)
+  }
 
   var changes = List<Change>()
   for done, change in recorded {
     invariant last_value(changes) == last_value(recorded[..done])
     invariant every kept in changes { recorded[..done].has(kept) }
     invariant every time: Int { value_at(changes, time) == value_at(recorded[..done], time) }
+    invariant every after: Int?, before: Int? {
+      count_between(changes, after, before) == count_new_values(recorded[..done], after, before)
+    }
 
     prove every time: Int {
       value_at(changes + [change], time)
@@ -210,6 +235,19 @@ pub fn bounds(tracks: [Track]) -> List<Int> {
 
 pub spec fn is_between(time: Int, after: Int?, before: Int?) -> Bool {
   (if after is some(start) { start < time }) and if before is some(end) { time < end }
+}
+
+pub spec fn count_between(changes: [Change], after: Int?, before: Int?) -> Int {
+  changes.count(change => is_between(change.at, after, before))
+}
+
+// How many of the records between these times are changes. They may be in any order.
+pub spec fn count_real_changes(records: [Change], after: Int?, before: Int?) -> Int {
+  range_list(0, records.size).count(i => is_counted(records, i, after, before))
+}
+
+spec fn is_counted(records: [Change], index: Int, after: Int?, before: Int?) -> Bool {
+  is_real_change(records, index) and is_between(records[index].at, after, before)
 }
 
 pub spec fn is_in_window(windows: [Window], time: Int) -> Bool {

@@ -42,3 +42,52 @@ proof fn newest_wins(records: [Change], newest: Change, time: Int) {
   claim value_at(records + [newest], time)
     == if newest.at <= time { newest.value } else { value_at(records, time) }
 }
+
+// How many of the records between these times differ from the one that's listed before them.
+spec fn count_new_values(records: [Change], after: Int?, before: Int?) -> Int {
+  last = records.last() else return 0
+  rest = records[..records.size - 1]
+  is_new = last.value != if rest.is_empty() { Value.unknown } else { rest[rest.size - 1].value }
+  count_new_values(rest, after, before) + Int(is_new and is_between(last.at, after, before))
+}
+
+proof fn sorting_keeps_count(
+  sorted: [Change],
+  records: [Change],
+  order: [Int],
+  after: Int?,
+  before: Int?,
+) {
+  require is_sorted_as(sorted, records, order)
+    and is_permutation(order, range_list(0, records.size))
+  claim count_new_values(sorted, after, before) == count_real_changes(records, after, before)
+
+  counts_agree_up_to(sorted, records, order, after, before, sorted.size)
+}
+
+proof fn counts_agree_up_to(
+  sorted: [Change],
+  records: [Change],
+  order: [Int],
+  after: Int?,
+  before: Int?,
+  end: Int,
+) {
+  require is_sorted_as(sorted, records, order) and 0 <= end <= sorted.size
+  claim count_new_values(sorted[..end], after, before)
+    == order[..end].count(i => is_counted(records, i, after, before))
+  decreases end
+
+  if end > 0 {
+    counts_agree_up_to(sorted, records, order, after, before, end - 1)
+    change_is_new_value(sorted, records, order, end - 1)
+  }
+}
+
+proof fn change_is_new_value(sorted: [Change], records: [Change], order: [Int], n: Int) {
+  require is_sorted_as(sorted, records, order) and 0 <= n < sorted.size
+  claim is_real_change(records, order[n])
+    == (sorted[n].value != if n == 0 { Value.unknown } else { sorted[n - 1].value })
+
+  if n > 0 { prove is_just_before(records, order[n - 1], order[n]) }
+}
