@@ -41,6 +41,21 @@ pub proof fn no_change_goes_missing(tracks: [Track], options: Options, t: Size, 
     } by {
       rows_are_in_picture(picture.bytes, plan, p)
     }
+
+    lane_has_edge(picture, plan, plan.lanes[t], time)
+  }
+}
+
+proof fn lane_has_edge(picture: Str, plan: Plan, lane: Lane, time: Int) {
+  require has_slot(plan.panels, time) and lane.history.changes.any(change => change.at == time)
+  require every slots in plan.panels { has_trace(picture.bytes, plan, lane, slots, :lower) }
+  claim any slots in plan.panels {
+    any slot in slots {
+      slot.time == time and any row: Strip {
+        is_trace(row, picture, plan, lane, slot, :lower)
+          and (is_edge(row.cells[slot.start]) or time == plan.pen.start)
+      }
+    }
   }
 }
 

@@ -34,6 +34,8 @@ pub fn draw(tracks: [Track], options: Options) -> Text {
     spec drawn = picture.bytes
     proof one_more_panel(begun, drawn, panel.bytes, chart.plan, chart.plan.panels[..index + 1])
     chart.add_notes(edit picture, slots)
+
+    // The notes only add to the text, so the new panel stays in it too.
     proof panels_stay(drawn, picture.bytes, chart.plan, chart.plan.panels[..index + 1])
   }
 

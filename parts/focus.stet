@@ -34,8 +34,6 @@ pub fn windows(
   for done, event in events.in_order {
     invariant are_in_order(found)
       and are_windows_of(asked, found, events.in_order[..done], extent, histories)
-    invariant found.last()?.end
-      == events.in_order[..done].last().map(latest => end_of(asked, latest, extent))
 
     next = asked.around(event.at, extent)
     if found.last() is some(last) and not are_apart(last, next, histories) {

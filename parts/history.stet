@@ -98,6 +98,7 @@ fn without_repeats(recorded: [Change]) -> List<Change> {
       count_between(changes, after, before) == count_new_values(recorded[..done], after, before)
     }
 
+    // The records are in order, so this one decides the value from its time on.
     prove every time: Int {
       value_at(changes + [change], time)
         == if change.at <= time { change.value } else { value_at(changes, time) }

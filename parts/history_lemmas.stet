@@ -88,6 +88,4 @@ proof fn change_is_new_value(sorted: [Change], records: [Change], order: [Int], 
   require is_sorted_as(sorted, records, order) and 0 <= n < sorted.size
   claim is_real_change(records, order[n])
     == (sorted[n].value != if n == 0 { Value.unknown } else { sorted[n - 1].value })
-
-  if n > 0 { prove is_just_before(records, order[n - 1], order[n]) }
 }

@@ -67,14 +67,14 @@ fn fill_panel(intervals: [Interval], first: Size, scale: Scale, page: Page) -> P
   var edges: List<Int> = [0], right_edge = 0
   for index in first..intervals.size {
     invariant every edge in edges { edge <= edges[index - first] }
-    invariant every earlier in first..index { intervals[earlier].span.end is not none }
     invariant replaced_labels_fit(intervals, first, edges)
     invariant index == first or every label in intervals[index - 1].labels {
       fits(label, first, edges[..index - first], right_edge)
     }
 
-    // The latest interval has a fair width whether it turns out to end the panel or not.
     invariant compresses_idle_time(Panel { first, edges }, intervals, scale, page)
+
+    // The latest interval has a fair width whether it turns out to end the panel or not.
     invariant index == first
       or is_fair_width(right_edge - edges[index - first - 1], intervals[index - 1], scale, page)
 

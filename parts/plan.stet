@@ -250,8 +250,6 @@ fn intervals_between(
     room = events.mark_room(event.at) else continue
     (since, until) = indexes_between(moments, event.at, events.in_order.get(n + 1)?.at)
     for index in since..until {
-      invariant asks_only_for_labels(intervals, moments, lanes, events, pen, origin)
-
       prove is_mark_room(room, moments[index], events.in_order)
       intervals[index].labels.push(Label { since, room, ends: index + 1 == until, repeats: false })
     }

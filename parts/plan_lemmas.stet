@@ -27,10 +27,6 @@ proof fn panel_stays_in_window(slots: [Slot], first: Int, moments: [Int], window
   require every n, slot in slots { slot.time == moments[first + n] }
   require every i in first..first + slots.size - 1 { not ends_window(windows, moments[i]) }
   claim is_in_one_window(slots, windows)
-
-  if windows.first_where(each => each.start <= moments[first] <= each.end) is some(window) {
-    if moments.find(window.end) is some(last) { prove last >= first + slots.size - 1 }
-  }
 }
 
 // A change between two slots of a window would be in that window, and so have a slot between them.
@@ -45,8 +41,6 @@ pub proof fn no_change_is_skipped(plan: Plan, lane: Lane, p: Int, n: Int) {
     prove every other: Int {
       if has_slot(plan.panels, other) { not time < other < next }
     }
-
-    prove any window in plan.windows { window.start <= time and next <= window.end }
   }
 }
 
