@@ -34,24 +34,23 @@
   under the panel lists the values in order.
 - Labels are never quoted, even if they look like something else.
 - A shortened label is given in full under every panel that it's in.
-- Control characters in names, labels, captions and the unit are written out, as in `\n` or `\u{1b}`.
+- Control characters in names, labels, captions and the unit are written out, as in `\n` or
+  `\u{1b}`.
 - The one legend comes last, and has only the entries for what's drawn.
 - Every line ends with a newline and has no trailing spaces. With no records and no events, the text
   is empty.
 
 ### Events
-- Events are numbered from 1 in time order, and ties as listed. An event adds no edge.
-- A panel with events has one more row, directly under its traces, with `^1`, or `^2-4` for several
-  at one time.
+- An event adds no edge. Only a panel with events has the row of marks, directly under its traces.
 - A mark gets room as a label does: it may run past other moments, and has a space before the next
   mark. Unlike a label, it isn't repeated in the next panel.
-- The events' notes come ahead of a panel's other notes, and a caption is never shortened.
+- The events' notes come ahead of a panel's other notes.
 
 ### Focus
 - Each event's window includes both its ends, and is cut to the extent of the unfocused picture.
 - Neighboring windows are joined unless some track changed strictly between them. Both ends of the
   joined window have a column, and the ends that were joined don't.
-- The changes that are left out before, between or after the windows are counted in a paragraph in
-  that place, if there are any. A count is plain digits, with no commas, as a time is.
+- Where no change is left out, there's no "Not shown" paragraph. A count is plain digits, with no
+  commas, as a time is.
 - A first known value counts as a change, and so does each of several at one time. A repeat doesn't.
 - All windows share one scale. If none is given, it's chosen for what's drawn.

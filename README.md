@@ -43,7 +43,58 @@ the tracks share, such as a test's step number or `Clock.now().ms()`.
 
 Records can come in any order, except that a track's records with the same time count as listed.
 Repeating a value changes nothing, so you can record every poll. The picture runs from the earliest
-record to the latest, so to extend it to the time of a failure, repeat a value then.
+record or event to the latest.
+
+## Pointing at a failure
+`events` marks the times that matter, and `focus` draws only the time around them:
+
+```stet
+import local/timelines { Event, Focus, Options, Track }
+
+fn main() {
+  var heartbeat = Track("heartbeat")
+  for time in 0..600_000 by 1000 {
+    heartbeat.record(time, :on)
+    heartbeat.record(time + 5, :off)
+  }
+
+  db = Track("db", [(0, :state("up")), (431_200, :state("failover")), (433_900, :state("up"))])
+  options = Options {
+    unit: "ms",
+    events: [Event(431_100, "request sent"), Event(431_250, "request timed out")],
+    focus: Focus { before: 500, after: 500 },
+  }
+
+  Console.print(timelines.draw([heartbeat, db], options))
+}
+```
+
+```text
+Not shown: heartbeat 862 changes from 0 to 430005; db 1 change at 0
+
+ms            430600  431000 431005 431100 431200 431250    431750
+              ┬───────┬······┬······┬······┬······┬─────────┬
+heartbeat             ┌──────┐
+          off ────────┘      └─────────────────────────────────────
+db            ═ up ════════════════════════╪ failover ═════════════
+                                    ^1            ^2
+^1 at 431100: request sent
+^2 at 431250: request timed out
+
+Not shown: heartbeat 336 changes from 432000 to 599005; db 1 change at 433900
+
+1 column = 50 ms, ··· widened
+```
+
+That program is demo/failure.stet.
+
+Events can come in any order, and are numbered in order of time, with ties as listed. Each has a
+column, a mark under the traces and a note with its whole caption.
+
+A focus gives each event a window, from `before` it to `after` it, as far as the picture goes.
+Neighboring windows are joined unless something changed between them. Each window begins a new
+panel, with every track's current value, however old. The changes before, between and after the
+windows are counted in a "Not shown" paragraph in that place. With no events, a focus does nothing.
 
 ## Reading a picture
 Each moment at which something changed has one column, with its time above it. When the width runs
@@ -57,8 +108,13 @@ out, the picture continues in another panel, which begins with every track's cur
 | `░░░` | `???` | The value is unknown |
 | `║` | `!` | The track changed more than once at this time. A note under the panel lists the values |
 | `…` | `...` | The label is wider than a panel. A note gives it in full |
+| `^1`, `^2-4` | The same | An event, or several at one time. A note gives each one's caption |
 
-Widths are those of a terminal, where 接 takes two columns. A name, label or unit that has
+Labels aren't quoted, so some can be misread. In a note, a state called "on", "off" or "unknown"
+reads like that value, and a label with an arrow in it like two values. In ASCII, `x | y` reads like
+a change. A backslash and an n read like an escaped newline, in a caption too.
+
+Widths are those of a terminal, where 接 takes two columns. A name, label, caption or unit that has
 right-to-left text gets an invisible U+200E on each side, even with `:ascii`, so that a browser
 doesn't reverse the times and changes around it.
 
@@ -70,53 +126,71 @@ doesn't reverse the times and changes around it.
 | `origin` | 0 | Subtracted from each time that's shown. Set it to your start time if timestamps are long |
 | `scale` | chosen for you | For example, `Scale { columns: 1, time: 10 }` |
 | `idle_width` | 24 | An interval is idle if it would take more columns than this, or than a panel has |
-| `charset` | `:unicode` | `:ascii` draws with ASCII only. Your names and labels stay as they are |
+| `charset` | `:unicode` | `:ascii` draws with ASCII only. Your names, labels and captions stay as they are |
+| `events` | `[]` | Times to point at, such as `[Event(14, "timed out")]` |
+| `focus` | none | For example, `Focus { before: 1000, after: 3000 }`. A negative time is a panic, so check an outside number with `Reach.of(n)` |
 
 An idle interval is compressed to the room that its time and labels need, plus up to two columns for
 the mark, and never to fewer than four. If it's no wider than that anyway, it isn't compressed.
 
 A million changes on eight tracks take about four seconds, and make a few hundred MB of text. A
-shortened label's note is repeated under every panel that the label is in.
+small window on them takes a few hundredths of a second. A shortened label's note is repeated under
+every panel that the label is in.
 
 ## What's proved
 These hold for any tracks and options, whenever `draw` returns. They're proved from your records, in
 whatever order they came, to the rulers and traces in the text (proved.stet, and the claims in
-parts/plan.stet, parts/chart.stet and parts/trace.stet).
-- **Order.** Each time at which a track changed has one column, which all the tracks share. An
-  earlier one is further left, or in an earlier panel, and the text has every panel, in order.
-  The earliest and latest records have a column too, and no other time does.
-- **No change goes missing.** A track has an edge in the column of each of its changes, and in no
-  other. The exception is the value that a picture opens with, which has none. Where a track changed
-  more than once at the same time, the edge is `║`.
-- **Even the briefest pulse is visible.** If on, off or unknown lasts any time at all, it has a
-  column that no edge, label or gap mark covers. A state's label follows its edge.
+parts/plan.stet, parts/focus.stet, parts/chart.stet and parts/trace.stet). Without a focus, or
+without events, the whole picture is one window.
+- **Order.** Each time in a window at which a track changed has one column, which all the tracks
+  share. An earlier one is further left, or in an earlier panel, and the text has every panel, in
+  order. The events and the ends of the windows have a column too, as do the earliest and latest
+  records if they're in a window. No other time does.
+- **No change goes missing.** A change is drawn just if it's in focus. Any other is counted in
+  exactly one place, before, between or after the panels, and each count is what your records make
+  there. Writing the counts into the text is only tested.
+- **Each change that's drawn has an edge,** and a track has no other edges. The exception is the
+  value that the unfocused picture opens with, which has none. Where a track changed more than once
+  at the same time, the edge is `║`.
+- **The windows are the ones that you asked for.** They cover each event's focus, as far as the
+  picture goes, and each starts and ends where some event's does. Two are joined just if nothing
+  changed between them, and no panel has parts of two.
+- **Every event is pointed at.** Its time's column has a pointer, and then the numbers of the events
+  at that time. Which caption goes with which number is only tested.
+- **Even the briefest pulse is visible.** If on, off or unknown lasts any time at all in a window,
+  it has a column that no edge, label or gap mark covers. A state's label follows its edge.
 - **Every panel begins with each track's current value,** which is that of its latest record. No
   column of a trace shows any other value, and a gap mark is only drawn where time is compressed.
-- **Breaks are marked.** The ruler has a tick at each moment. From one tick to the next it's right
-  to within a column, or else has `≈` if it's narrower and dots if it's wider. The scale is yours,
-  if you gave one.
+- **Focus never alters a value.** With a focus or without, a track shows its latest record at each
+  tick, and really had that value until the window's next tick.
+- **Breaks are marked.** The ruler has a tick at each moment. From one tick to the window's next,
+  it's right to within a column, or else has `≈` if it's narrower and dots if it's wider. The scale
+  is yours, if you gave one.
 - **Idle intervals are compressed, and no others.** An idle one has at most two columns more than
-  its time or its widest label needs, and a compressed one has at least four.
+  its time, its widest label or the latest event's mark needs, and a compressed one has at least
+  four.
 - The columns that are allotted to a panel fit in `width`, beside its margin.
 
 The proofs count columns from the end of the margin, and take each glyph to be one column wide. They
-find each ruler and trace at the end of some line of its panel, and don't say which line. They take
-a label's text as the package works it out, and don't say how many columns it covers in the text.
-Nor do they rule out a panic.
+find each ruler, trace and row of marks at the end of some line of its panel, and don't say which
+line. They take a label's text as the package works it out, and don't say how many columns it or a
+mark covers in the text. Nor do they rule out a panic.
 
-**Checked on every call:** no label covers its track's next change. The layout is proved to give
-each label the room that's asked for it, but asking for enough is only tested.
+**Checked on every call:** no label covers its track's next change, and no mark covers the next. The
+layout is proved to give each the room that's asked for it, but asking for enough is only tested.
 
 **Only tested:**
 - The margin: the names, the words "on" and "off", and that the rows line up and are in order.
-- That a trace still lines up with the ruler after a label.
-- The times over the ruler, the notes and the legend. So the values that lasted no time are only
-  tested to be listed in order, and a shortened label to be given in full.
+- That a row still lines up with the ruler after a label or a mark.
+- The times over the ruler, the notes, the "Not shown" paragraphs and the legend. So the values that
+  lasted no time are only tested to be listed in order, and a caption or a shortened label to be
+  given in full.
 - Escaping, measuring, shortening and wrapping text, and so that no line is wider than `width`.
 - That right-to-left text doesn't change the order in which a viewer shows the rest of its line.
 - Which characters the edges, strokes and marks are drawn with, in Unicode and in ASCII.
 - The choice of a scale, and that an interval is widened no more than its labels need.
-- That bursts, unsorted records and long texts take about as long as a plain trace does.
+- That bursts, unsorted records, long texts and many events take about as long as a plain trace
+  does, and that a small window takes far less.
 
 The tests read generated pictures back, and compare their names, times, edges, strokes, widths,
-notes and legends with a plain model.
+marks, notes, counts and legends with a plain model.
