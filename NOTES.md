@@ -1,11 +1,10 @@
 # Notes
 
 ## Open questions about the spec
-- **Does the earliest or latest record keep its column when an event lies beyond it?** It does, even
-  if it changed nothing, so adding an event never takes a tick away. The other way is to treat it
-  like any other repeat, since the picture no longer ends there.
-- **Do the first values get an edge when an event comes before them?** They do. The picture then
-  opens at the event, with every track unknown, and only what it opens with has no edge.
+- **May `last_panels` leave out a panel that has an event?** It doesn't, so a picture can have more
+  panels than were asked for. The ticket leaves out all the earlier panels, with their notes, but
+  doesn't name rule 8, which that would break. The other way is to keep strictly to the number, and
+  have rule 8 cover only the events in the panels that are kept.
 
 ## Rules that must always hold
 1. Changes that happened at the same time are in the same column.
@@ -17,6 +16,7 @@
 6. Every label can be read in full, and no line is wider than I asked for.
 7. Focus never alters the value that a track shows at a time that's drawn.
 8. Every event is pointed at in its own time's column, and its caption can be read in full.
+9. A panel that's kept reads exactly as it does without `last_panels`, with the same notes.
 
 ## Other rules
 - The values that the unfocused picture opens with are drawn without an edge. Any other change has
@@ -45,6 +45,10 @@
 - A mark gets room as a label does: it may run past other moments, and has a space before the next
   mark. Unlike a label, it isn't repeated in the next panel.
 - The events' notes come ahead of a panel's other notes.
+- The earliest or latest record keeps its column when an event lies beyond it, even if it changed
+  nothing. So adding an event never takes a tick away.
+- If an event comes before the first record, the picture opens at the event with every track
+  unknown, and the first values get an edge.
 
 ### Focus
 - Each event's window includes both its ends, and is cut to the extent of the unfocused picture.
@@ -54,3 +58,11 @@
   commas, as a time is.
 - A first known value counts as a change, and so does each of several at one time. A repeat doesn't.
 - All windows share one scale. If none is given, it's chosen for what's drawn.
+
+### Last panels
+- The panels, the margin and the scale are worked out for the whole picture, with any focus, before
+  any panel is left out. One that's left out takes its notes and its legend entries with it.
+- An earlier panel that has an event is kept too (rule 8), on top of the number that was asked for.
+- So are the panels between two kept ones, if nothing changed between those two. There'd be no "Not
+  shown" paragraph in their place, so the ruler would skip time without saying so (rule 5).
+- One "Not shown" paragraph counts all that's left out in its place, by the focus or by this limit.
