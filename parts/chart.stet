@@ -15,31 +15,31 @@ import ./track { Change, Track }
 type Chart { plan: Plan, options: Options }
 
 pub fn draw(tracks: [Track], options: Options) -> Text {
-  claim if Plan.of(tracks, options) is some(plan) { has_panels(result.bytes, plan, plan.panels) }
+  claim if Plan.of(tracks, options) is some(plan) { has_panels(result.bytes, plan, plan.kept) }
 
   plan = Plan.of(tracks, options) else return ""
   chart = Chart { plan, options }
   var picture = ""
-  for index, slots in chart.plan.panels {
+  for index, slots in chart.plan.kept {
     // The panels so far stay in the picture, whatever is written after them.
-    invariant has_panels(picture.bytes, chart.plan, chart.plan.panels[..index])
+    invariant has_panels(picture.bytes, chart.plan, chart.plan.kept[..index])
 
     spec before = picture.bytes
     chart.add_not_shown(edit picture, place: index)
     begin_paragraph(edit picture)
     spec begun = picture.bytes
-    proof panels_stay(before, begun, chart.plan, chart.plan.panels[..index])
+    proof panels_stay(before, begun, chart.plan, chart.plan.kept[..index])
     panel = chart.panel(slots)
     picture.add(panel)
     spec drawn = picture.bytes
-    proof one_more_panel(begun, drawn, panel.bytes, chart.plan, chart.plan.panels[..index + 1])
+    proof one_more_panel(begun, drawn, panel.bytes, chart.plan, chart.plan.kept[..index + 1])
     chart.add_notes(edit picture, slots)
 
     // The notes only add to the text, so the new panel stays in it too.
-    proof panels_stay(drawn, picture.bytes, chart.plan, chart.plan.panels[..index + 1])
+    proof panels_stay(drawn, picture.bytes, chart.plan, chart.plan.kept[..index + 1])
   }
 
-  chart.add_not_shown(edit picture, place: chart.plan.panels.size)
+  chart.add_not_shown(edit picture, place: chart.plan.kept.size)
   chart.add_legend(edit picture)
   picture
 }
@@ -99,7 +99,7 @@ fn Chart.add_notes(self, edit picture: Text, slots: [Slot]) {
   }
 }
 
-// Counts the changes that are left out before the panel at this index, or after the last.
+// Counts the changes that are left out before the kept panel at this index, or after the last.
 fn Chart.add_not_shown(self, edit picture: Text, place: Size) {
   claim (old picture).bytes.is_prefix_of(picture.bytes)
 
@@ -124,9 +124,9 @@ fn count_of(changes: [Change], origin: Int) -> Text? {
 fn Chart.add_legend(self, edit picture: Text) {
   claim (old picture).bytes.is_prefix_of(picture.bytes)
 
-  fits = Set.of(@plan.panels.flat_map(slots => slots.map(slot => slot.fit)))
+  fits = Set.of(@plan.kept.flat_map(slots => slots.map(slot => slot.fit)))
   has_unknown =
-    @plan.lanes.any(lane => @plan.windows.any(window => draws_shade(lane.history, window)))
+    @plan.lanes.any(lane => @plan.kept.any(slots => draws_shade(lane.history, ruler.extent(slots))))
   unit = printable(@options.unit)
   legend = Legend { scale: @plan.scale, unit, origin: @options.origin, fits, has_unknown }
   entries = legend.entries(@options.charset)

@@ -25,6 +25,8 @@ pub data Options {
   events: List<Event> = [],
   // If there are events, only the time around them is drawn, and the other changes are counted.
   focus: Focus? = none,
+  // Only this many panels are kept, from the end. The changes in the others are counted.
+  last_panels: Positive? = none,
 }
 
 pub fn Options.heading(self) -> Text {

@@ -27,7 +27,9 @@ pub type Plan {
   pub readonly margin: Margin,
   pub readonly pen: Pen,
   pub readonly scale: Scale,
+  // Every panel that's laid out, and those of them that are written.
   pub readonly panels: List<List<Slot>>,
+  pub readonly kept: List<List<Slot>>,
 }
   claim every slots in @panels { is_panel(slots, @pen.width) }
   claim is_in_time_order(@panels)
@@ -155,15 +157,16 @@ pub fn Plan.of(tracks: [Track], options: Options) -> Plan? {
     }
   }
 
-  Plan { lanes, events, windows, margin, pen, scale, panels }
+  kept = copy panels.last_items(options.last_panels else panels.size)
+  Plan { lanes, events, windows, margin, pen, scale, panels, kept }
 }
 
-// The changes that are left out just before a panel, or after the last if `place` is their number.
-// There are none between the panels of one window.
+// The changes that are left out just before a kept panel, or after the last if `place` is their
+// number.
 pub fn Plan.left_out(self, history: History, place: Size) -> [Change] {
-  claim result == history.changes.filter(change => is_left_out(@panels, place, change.at))
+  claim result == history.changes.filter(change => is_left_out(@kept, place, change.at))
 
-  history.changes_between(@panels.get(place - 1)?.last()?.time, @panels.get(place)?.first()?.time)
+  history.changes_between(@kept.get(place - 1)?.last()?.time, @kept.get(place)?.first()?.time)
 }
 
 fn extent_of(times: [Int]) -> Window? { Window { start: try times.min(), end: try times.max() } }

@@ -1,5 +1,6 @@
 // Draws the top of a panel: each moment's time, and a line that shows where the scale breaks.
 import ./glyphs { Charset, Glyph }
+import ./history { Window }
 import ./layout { Interval, Panel }
 import ./scale { Fit, Scale }
 import ./strip { Cell, Strip }
@@ -19,6 +20,11 @@ pub fn slots(panel: Panel, moments: [Int], intervals: [Interval], scale: Scale) 
     fit = intervals[panel.first + n].span.fit(scale, end - start)
     Slot { time: moments[panel.first + n], start, end, fit }
   })
+}
+
+// The time from a panel's first tick to its last.
+pub fn extent(slots: [Slot]) -> Window {
+  Window { start: slots[0].time, end: slots[slots.size - 1].time }
 }
 
 // What a stroke looks like in one of a slot's columns. The gap mark cuts it if time is compressed.
