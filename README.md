@@ -129,7 +129,7 @@ doesn't reverse the times and changes around it.
 | `charset` | `:unicode` | `:ascii` draws with ASCII only. Your names, labels and captions stay as they are |
 | `events` | `[]` | Times to point at, such as `[Event(14, "timed out")]` |
 | `focus` | none | For example, `Focus { before: 1000, after: 3000 }`. A negative time is a panic, so check an outside number with `Reach.of(n)` |
-| `last_panels` | no limit | How many panels to keep, from the end. Less than 1 is a panic, so check an outside number with `Positive.of(n)` |
+| `last_panels` | no limit | How many panels to keep, from the end. An earlier one that has an event is kept too. Less than 1 is a panic, so check an outside number with `Positive.of(n)` |
 
 An idle interval is compressed to the room that its time and labels need, plus up to two columns for
 the mark, and never to fewer than four. If it's no wider than that anyway, it isn't compressed.

@@ -31,6 +31,13 @@ fn Events.indexes_at(self, time: Int) -> (Int, Int) {
   (first, @in_order.partition_point(event => event.at <= time))
 }
 
+pub fn Events.has_time(self, time: Int) -> Bool {
+  claim result == @in_order.any(event => event.at == time)
+
+  (first, end) = @indexes_at(time)
+  first != end
+}
+
 // What follows the pointer at this time, if any event is there: "1", or "2-4" for several.
 fn Events.numbers_at(self, time: Int) -> Text? {
   claim (result is not none) == @in_order.any(event => event.at == time)

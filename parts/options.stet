@@ -25,7 +25,7 @@ pub data Options {
   events: List<Event> = [],
   // If there are events, only the time around them is drawn, and the other changes are counted.
   focus: Focus? = none,
-  // Only this many panels are kept, from the end. The changes in the others are counted.
+  // This many panels are kept from the end, and any that has an event. Other changes are counted.
   last_panels: Positive? = none,
 }
 

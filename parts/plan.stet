@@ -2,6 +2,7 @@
 part plan_lemmas
 
 import unicode { display_width }
+import ./cut
 import ./events { Event, Events, numbers_of }
 import ./focus { ends_window }
 import ./history { History, Window, is_in_window, value_at }
@@ -157,7 +158,7 @@ pub fn Plan.of(tracks: [Track], options: Options) -> Plan? {
     }
   }
 
-  kept = copy panels.last_items(options.last_panels else panels.size)
+  kept = cut.kept_panels(panels, options.last_panels, events, lanes)
   Plan { lanes, events, windows, margin, pen, scale, panels, kept }
 }
 

@@ -172,3 +172,39 @@ test "the end of a ten-minute test" {
 
     """
 }
+
+test "an earlier panel is kept if it has an event" {
+  options = Options { ..narrow, events: [Event(10, "sent")], last_panels: 1 }
+  expect draw(link_and_job(), options) == """
+    ms       0         10        20
+             ┬─────────┬─────────┬─────────
+    link               ┌─────────┐
+         off ──────────┘         └─────────
+    job      ═ idle ═════════════╪ run ════
+                       ^1
+    ^1 at 10: sent
+
+    Not shown: link 3 changes from 30 to 50
+
+    ms       60        70
+             ┬─────────┬
+    link     ┐         ┌──
+         off └─────────┘
+    job      ║ retry ═════
+    * job at 60: run → fail → retry
+
+    1 column = 1 ms
+
+    """
+}
+
+// The middle panel has only the last record, which changed nothing. Without it, the 20 columns from
+// the first tick to the next would stand for 40 ms.
+test "a panel isn't left out if nothing would say that the ruler skips it" {
+  tracks = [Track("link", [(0, :on), (20, :on)])]
+  options = Options { ..narrow, events: [Event(0, "sent"), Event(40, "late"), Event(60, "lost")] }
+  whole = draw(tracks, options)
+  expect whole.lines().filter(line => line.starts_with("ms ")).map(line => line.words().count())
+    == [2, 2, 3]
+  expect draw(tracks, Options { ..options, last_panels: 1 }) == whole
+}
