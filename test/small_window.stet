@@ -1,4 +1,5 @@
-// Checks that a small window on a million changes takes a small part of the time that they all do.
+// Checks that a small window on a million changes takes a small part of the time that they all do,
+// and that keeping their last panels takes no longer than drawing them all.
 import timelines { Event, Focus, Options, Track }
 
 const change_count = 1_000_000
@@ -12,6 +13,21 @@ fn timed(tracks: [Track], options: Options) -> (Text, Duration) {
   (picture, Clock.monotonic() - start)
 }
 
+// The machine may be busy for a moment, so this gets three tries too.
+fn last_panels_are_prompt(tracks: [Track], everything: Options, whole_time: Duration) -> Bool {
+  limited = Options { ..everything, last_panels: 2 }
+  for _ in 0..3 {
+    (picture, cut_time) = timed(tracks, limited)
+    Console.print("{cut_time} for the last panels, and {whole_time} for everything")
+
+    // The event's panel is kept as well as the last two.
+    if picture.count("\ntime ") != 3 or picture.count("Not shown:") != 2 { return false }
+    if cut_time <= whole_time { return true }
+  }
+
+  false
+}
+
 fn main() -> u8 {
   var tracks = [Track("flag"), Track("job")]
   for time in 0..change_count / 2 {
@@ -21,6 +37,7 @@ fn main() -> u8 {
 
   everything = Options { events: [Event(200_000, "failed")] }
   (_, whole_time) = timed(tracks, everything)
+  if not last_panels_are_prompt(tracks, everything, whole_time) { return 1 }
   focused = Options { ..everything, focus: Focus { before: 10, after: 10 } }
   before = "Not shown: flag 199990 changes from 0 to 199989; job 199990 changes from 0 to"
 

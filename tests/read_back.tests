@@ -461,6 +461,56 @@ fn check_picture(tracks: [Track], options: Options) {
   check_legend(legend, drawn, scale, options.origin)
 }
 
+// The model: the last few panels, those with an event, and any between two of these that have no
+// change between them. Each panel is given by its times.
+fn expected_kept(panels: [List<Int>], limit: Int, changes: [Int], events: [Event]) -> List<Int> {
+  indexes = List.filled_by(panels.size, p => p)
+  needed =
+    indexes.filter(p => panels.size - p <= limit or events.any(event => panels[p].has(event.at)))
+  indexes.filter(p => {
+    above = needed.last_where(other => other <= p) else return false
+    below = needed.first_where(other => other >= p) else return false
+    (end, start) = (panels[above][panels[above].size - 1], panels[below][0])
+    above == below or not changes.any(time => end < time < start)
+  })
+}
+
+// With a limit, the picture has some of the whole one's panels, byte for byte, and counts the rest.
+fn check_last_panels(tracks: [Track], options: Options, limit: Int) {
+  whole = draw(tracks, options)
+  picture = draw(tracks, Options { ..options, last_panels: limit })
+  (whole_drawn, whole_legend) = cut_legend(whole)
+  texts = "\n{whole_drawn}".split_text("\ntime").list()[1..].map(text => panel_text(text))
+  if texts.size <= limit {
+    expect picture == whole
+    return
+  }
+
+  panels = texts.map(text => read_panel(text, options))
+  times = panels.map(panel => copy panel.times)
+  kept = expected_kept(times, limit, tracks.flat_map(change_times), options.events)
+  (drawn, legend) = cut_legend(picture)
+  sections = "\n{drawn}".split_text("\ntime").list()
+  expect sections[1..].map(text => panel_text(text)) == kept.map(p => copy texts[p])
+  expect options.events.all(event => kept.any(p => times[p].has(event.at)))
+
+  far = i128(u64.max_value())
+  check_not_shown(sections[0], tracks, -far, times[kept[0]][0], options.origin)
+  for n, p in kept {
+    paragraph = cut_not_shown(sections[n + 1]).1
+    next = kept.get(n + 1).map(later => i128(times[later][0])) else far
+    check_not_shown(paragraph, tracks, times[p][times[p].size - 1], next, options.origin)
+    if kept.get(n + 1) is some(later) and later > p + 1 { expect not paragraph.is_empty() }
+  }
+
+  has_scale = kept.any(p => panels[p].stretch(0) != "┬")
+  scale: Scale? = if has_scale { read_scale(whole_legend) } else { none }
+  check_legend(legend, drawn, scale, options.origin)
+}
+
+// A panel and its notes, without the blank lines that follow them.
+fn panel_text(section: Str) -> Text { "time{cut_not_shown(section).0.trim_end()}\n" }
+
 test "a picture says what was recorded" (
   records: List<Record>,
   name_sizes: [NameSize; 3],
@@ -517,6 +567,46 @@ test "and a busy one with many events and small windows" (
     .map(record => Probe { era: record.era, offset: record.offset, choice: record.choice })
   focus = reach.map(((before, after)) => Focus { before: before / 3, after: after / 3 })
   check_picture(tracks, Options { width, events: events_of(probes), focus })
+}
+
+type Few = Int where 1 <= it <= 4
+
+test "the last panels read as they do in the whole picture" (
+  records: List<Record>,
+  name_sizes: [NameSize; 3],
+  probes: List<Probe>,
+  reach: (Distance, Distance)?,
+  ratio: (Small, Small)?,
+  origin: Era,
+  limit: Few,
+) {
+  scale = ratio.map(((columns, time)) => Scale { columns, time })
+  focus = reach.map(((before, after)) => Focus { before: before.time, after: after.time })
+  options = Options { width: 40, scale, origin: origin.start, events: events_of(probes), focus }
+  check_last_panels(tracks_of(records, name_sizes), options, limit)
+}
+
+test "and so do those of a busy one, with few events or none" (
+  seed: u64,
+  width: PageWidth,
+  reach: (Offset, Offset)?,
+  limit: Few,
+) {
+  var rng = random.new(seed)
+  tracks = tracks_of(busy_records(edit rng, 50))
+  probes = busy_records(edit rng, rng.below(4))
+    .map(record => Probe { era: record.era, offset: record.offset, choice: record.choice })
+  focus = reach.map(((before, after)) => Focus { before, after })
+  check_last_panels(tracks, Options { width, events: events_of(probes), focus }, limit)
+}
+
+// Each tick takes a whole panel here, so some panels have neither a change nor an event.
+test "and those of a quiet one, with events on either side of its records" {
+  first = each(Value.unknown, Value.on)
+  last = each(Value.unknown, Value.on)
+  events = [0, 40, 80, 100].filter(_ => each(false, true)).map(time => Event(time, "probe"))
+  options = Options { width: 40, scale: Scale { columns: 1, time: 1 }, events }
+  check_last_panels([Track("t0", [(20, first), (60, last)])], options, each(1, 2))
 }
 
 test "a focus with no events, or one that takes in everything, changes nothing" (
