@@ -6,7 +6,8 @@ import ./parts/history {
   Window, count_between, count_real_changes, is_between, is_in_window, is_real_change, value_at,
 }
 import ./parts/plan {
-  Lane, Plan, has_one_place, has_slot, is_left_out, no_change_is_skipped, time_after,
+  Lane, Plan, has_one_place, has_slot, is_left_out, no_change_is_skipped, spanned_change_has_slot,
+  time_after,
 }
 import ./parts/ruler { Slot, is_marked }
 import ./parts/scale { Fit }
@@ -14,8 +15,9 @@ import ./parts/strip { Cell, Strip }
 import ./parts/trace { Tier, is_edge }
 import ./timelines { Change, Event, Options, Track, Value, draw }
 
-// A recorded change that's in focus has a slot, and a row of its track has an edge in that slot's
-// first column. Only the values that the unfocused picture opens with go without an edge.
+// A recorded change that's in focus has a slot. If its panel is kept, a row of its track has an
+// edge in that slot's first column. Only the values that the unfocused picture opens with go
+// without an edge.
 pub proof fn no_change_goes_missing(tracks: [Track], options: Options, t: Size, index: Size) {
   require t < tracks.size and is_real_change(tracks[t].changes, index)
   require is_in_focus(tracks[t].changes[index].at, options)
@@ -23,33 +25,37 @@ pub proof fn no_change_goes_missing(tracks: [Track], options: Options, t: Size, 
   spec time = tracks[t].changes[index].at
 
   claim if Plan.of(tracks, options) returns planned and draw(tracks, options) returns picture {
-    planned is some(plan) and any slots in plan.panels {
-      any slot in slots {
-        slot.time == time and any row: Strip {
-          is_trace(row, picture, plan, plan.lanes[t], slot, :lower)
-            and (is_edge(row.cells[slot.start]) or time == plan.pen.start)
+    planned is some(plan)
+      and has_slot(plan.panels, time)
+      and if has_slot(plan.kept, time) {
+        any slots in plan.kept {
+          any slot in slots {
+            slot.time == time and any row: Strip {
+              is_trace(row, picture, plan, plan.lanes[t], slot, :lower)
+                and (is_edge(row.cells[slot.start]) or time == plan.pen.start)
+            }
+          }
         }
       }
-    }
   }
 
   if Plan.of(tracks, options) is some(plan) and draw(tracks, options) returns picture {
     prove plan.lanes[t].history.changes.any(change => change.at == time)
     prove has_slot(plan.panels, time) by { only_focus_is_drawn(tracks, options, t, index) }
-    prove every p, slots in plan.panels {
+    prove every p, slots in plan.kept {
       has_trace(picture.bytes, plan, plan.lanes[t], slots, :lower)
     } by {
       rows_are_in_picture(picture.bytes, plan, p)
     }
 
-    lane_has_edge(picture, plan, plan.lanes[t], time)
+    if has_slot(plan.kept, time) { lane_has_edge(picture, plan, plan.lanes[t], time) }
   }
 }
 
 proof fn lane_has_edge(picture: Str, plan: Plan, lane: Lane, time: Int) {
-  require has_slot(plan.panels, time) and lane.history.changes.any(change => change.at == time)
-  require every slots in plan.panels { has_trace(picture.bytes, plan, lane, slots, :lower) }
-  claim any slots in plan.panels {
+  require has_slot(plan.kept, time) and lane.history.changes.any(change => change.at == time)
+  require every slots in plan.kept { has_trace(picture.bytes, plan, lane, slots, :lower) }
+  claim any slots in plan.kept {
     any slot in slots {
       slot.time == time and any row: Strip {
         is_trace(row, picture, plan, lane, slot, :lower)
@@ -94,13 +100,13 @@ pub proof fn only_focus_is_drawn(tracks: [Track], options: Options, t: Size, ind
   }
 }
 
-// A change that has a slot isn't counted as left out, and any other is counted in exactly one
-// place.
+// A change that has a slot in a kept panel isn't counted as left out, and any other is counted in
+// exactly one place.
 pub proof fn each_change_is_drawn_or_counted_once(plan: Plan, lane: Lane, change: Change) {
   require plan.lanes.has(lane) and lane.history.changes.has(change)
-  claim has_slot(plan.panels, change.at)
-    != any place in 0..=plan.panels.size { plan.left_out(lane.history, place).has(change) }
-  claim every place in 0..=plan.panels.size {
+  claim has_slot(plan.kept, change.at)
+    != any place in 0..=plan.kept.size { plan.left_out(lane.history, place).has(change) }
+  claim every place in 0..=plan.kept.size {
     every other in 0..place {
       not (plan.left_out(lane.history, place).has(change)
         and plan.left_out(lane.history, other).has(change))
@@ -108,27 +114,28 @@ pub proof fn each_change_is_drawn_or_counted_once(plan: Plan, lane: Lane, change
   }
 
   has_one_place(plan, change.at)
+  spanned_change_has_slot(plan, lane, change)
 }
 
 // Each place counts as many of a track's changes as its records make there.
 pub proof fn each_count_is_right(tracks: [Track], options: Options, t: Size, place: Size) {
   require t < tracks.size
   claim if Plan.of(tracks, options) returns some(plan) {
-    after = plan.panels.get(place - 1)?.last()?.time
-    before = plan.panels.get(place)?.first()?.time
+    after = plan.kept.get(place - 1)?.last()?.time
+    before = plan.kept.get(place)?.first()?.time
     plan.left_out(plan.lanes[t].history, place).size
       == count_real_changes(tracks[t].changes, after, before)
   }
 
   if Plan.of(tracks, options) is some(plan) {
     history = plan.lanes[t].history
-    after = plan.panels.get(place - 1)?.last()?.time
-    before = plan.panels.get(place)?.first()?.time
+    after = plan.kept.get(place - 1)?.last()?.time
+    before = plan.kept.get(place)?.first()?.time
     prove history.has_count_of(tracks[t].changes)
     prove plan.left_out(history, place).size == count_between(history.changes, after, before) by {
       count_same(
         history.changes,
-        change => is_left_out(plan.panels, place, change.at),
+        change => is_left_out(plan.kept, place, change.at),
         change => is_between(change.at, after, before),
       )
     }
@@ -168,7 +175,7 @@ pub proof fn each_value_lasts_its_slot(tracks: [Track], options: Options, t: Siz
 pub proof fn each_event_is_pointed_at(tracks: [Track], options: Options, event: Event) {
   require options.events.has(event)
   claim if Plan.of(tracks, options) returns planned and draw(tracks, options) returns picture {
-    planned is some(plan) and any slots in plan.panels {
+    planned is some(plan) and any slots in plan.kept {
       any slot in slots {
         slot.time == event.at and any row: Strip {
           has_row(picture.bytes, row.text) and points_at(row.cells, slot, options.events)
@@ -180,17 +187,18 @@ pub proof fn each_event_is_pointed_at(tracks: [Track], options: Options, event: 
   if Plan.of(tracks, options) is some(plan) and draw(tracks, options) returns picture {
     prove plan.events.in_order.has(event)
     prove numbers_of(plan.events.in_order, event.at) == numbers_of(options.events, event.at)
-    prove every p, slots in plan.panels { has_pointers(picture.bytes, plan, slots) } by {
+    prove every p, slots in plan.kept { has_pointers(picture.bytes, plan, slots) } by {
       rows_are_in_picture(picture.bytes, plan, p)
     }
   }
 }
 
-// In every slot, and so at the start of every panel, a track shows the value of its latest record.
+// In every slot, and so at the start of every kept panel, a track shows the value of its latest
+// record.
 pub proof fn each_value_is_on_show(tracks: [Track], options: Options, t: Size) {
   require t < tracks.size
   claim if Plan.of(tracks, options) returns some(plan) and draw(tracks, options) returns picture {
-    every slots in plan.panels {
+    every slots in plan.kept {
       every slot in slots {
         is_on_show(value_at(tracks[t].changes, slot.time), picture, plan, plan.lanes[t], slot)
       }
@@ -199,7 +207,7 @@ pub proof fn each_value_is_on_show(tracks: [Track], options: Options, t: Size) {
 
   if Plan.of(tracks, options) is some(plan) and draw(tracks, options) returns picture {
     lane = plan.lanes[t]
-    prove every p, slots in plan.panels {
+    prove every p, slots in plan.kept {
       every slot in slots {
         is_on_show(value_at(lane.history.changes, slot.time), picture, plan, lane, slot)
       }
@@ -234,13 +242,19 @@ proof fn lane_shows_values(picture: Str, plan: Plan, lane: Lane, slots: [Slot]) 
 // mark that says which way it's off.
 pub proof fn each_break_is_marked(tracks: [Track], options: Options) {
   claim if Plan.of(tracks, options) returns some(plan) and draw(tracks, options) returns picture {
-    every p in 0..plan.panels.size { has_true_ruler(picture, plan, p) }
+    every p, slots in plan.panels {
+      if plan.kept.has(slots) { has_true_ruler(picture, plan, p) }
+    }
   }
 
   if Plan.of(tracks, options) is some(plan) and draw(tracks, options) returns picture {
-    prove every p in 0..plan.panels.size { has_true_ruler(picture, plan, p) } by {
-      rows_are_in_picture(picture.bytes, plan, p)
-      ruler_shows_fits(picture, plan, p)
+    prove every p, slots in plan.panels {
+      if plan.kept.has(slots) { has_true_ruler(picture, plan, p) }
+    } by {
+      if plan.kept.find(slots) is some(k) {
+        rows_are_in_picture(picture.bytes, plan, k)
+        ruler_shows_fits(picture, plan, p)
+      }
     }
   }
 }

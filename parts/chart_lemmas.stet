@@ -15,12 +15,12 @@ proof fn panels_stay(before: [u8], after: [u8], plan: Plan, panels: [List<Slot>]
 
 // Whatever is in a panel's text is in the whole picture.
 pub proof fn rows_are_in_picture(picture: [u8], plan: Plan, p: Int) {
-  require has_panels(picture, plan, plan.panels) and 0 <= p < plan.panels.size
-  claim has_ruler(picture, plan.panels[p])
-    and has_pointers(picture, plan, plan.panels[p])
-    and every lane in plan.lanes { has_lane(picture, plan, lane, plan.panels[p]) }
+  require has_panels(picture, plan, plan.kept) and 0 <= p < plan.kept.size
+  claim has_ruler(picture, plan.kept[p])
+    and has_pointers(picture, plan, plan.kept[p])
+    and every lane in plan.lanes { has_lane(picture, plan, lane, plan.kept[p]) }
 
-  panel_is_in_picture(picture, plan, plan.panels, p)
+  panel_is_in_picture(picture, plan, plan.kept, p)
 }
 
 proof fn panel_is_in_picture(picture: [u8], plan: Plan, panels: [List<Slot>], p: Int) {

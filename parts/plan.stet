@@ -39,7 +39,9 @@ pub type Plan {
       has_slot(@panels, change.at) == is_in_window(@windows, change.at)
     }
   }
-  claim every event in @events.in_order { has_slot(@panels, event.at) }
+  claim is_in_time_order(@kept) and every slots in @kept { @panels.has(slots) }
+  claim cut.marks_each_skip(@kept, @panels, @lanes)
+  claim every event in @events.in_order { has_slot(@kept, event.at) }
   claim every window in @windows {
     has_slot(@panels, window.start) and has_slot(@panels, window.end)
   }
@@ -104,6 +106,14 @@ pub fn Plan.of(tracks: [Track], options: Options) -> Plan? {
 
   claim if result is some(plan) and options.scale is some(asked) { plan.scale == asked }
   claim if result is some(plan) { plan.compresses_idle_time(options) }
+  claim if result is some(plan) {
+    cut.are_kept(plan.kept, plan.panels, options.last_panels, plan.events.in_order, plan.lanes)
+  }
+
+  claim if result is some(plan)
+      and (options.last_panels else plan.panels.size) >= plan.panels.size {
+    plan.kept == plan.panels
+  }
 
   histories = tracks.map(track => History(track.changes))
   events = Events(options.events)

@@ -44,20 +44,33 @@ pub proof fn no_change_is_skipped(plan: Plan, lane: Lane, p: Int, n: Int) {
   }
 }
 
-// The places before, between and after the panels share out all the time that no panel spans.
+// The places before, between and after the kept panels share out all the time that none spans.
 pub proof fn has_one_place(plan: Plan, time: Int) {
-  claim if has_slot(plan.panels, time) {
-    every place in 0..=plan.panels.size { not is_left_out(plan.panels, place, time) }
+  claim if has_slot(plan.kept, time) {
+    every place in 0..=plan.kept.size { not is_left_out(plan.kept, place, time) }
   }
 
-  claim is_in_window(plan.windows, time)
-    or any place in 0..=plan.panels.size { is_left_out(plan.panels, place, time) }
-  claim every place in 0..=plan.panels.size {
+  claim is_spanned(plan.kept, time)
+    or any place in 0..=plan.kept.size { is_left_out(plan.kept, place, time) }
+  claim every place in 0..=plan.kept.size {
     every other in 0..place {
-      not (is_left_out(plan.panels, place, time) and is_left_out(plan.panels, other, time))
+      not (is_left_out(plan.kept, place, time) and is_left_out(plan.kept, other, time))
     }
   }
 
-  first_later = plan.panels.find_where(slots => time < slots[0].time) else plan.panels.size
-  prove is_in_window(plan.windows, time) or is_left_out(plan.panels, first_later, time)
+  first_later = plan.kept.find_where(slots => time < slots[0].time) else plan.kept.size
+  prove is_spanned(plan.kept, time) or is_left_out(plan.kept, first_later, time)
+}
+
+// The time is from some panel's first tick to its last.
+pub spec fn is_spanned(panels: [List<Slot>], time: Int) -> Bool {
+  any slots in panels {
+    slots.size > 0 and slots[0].time <= time <= slots[slots.size - 1].time
+  }
+}
+
+// A change that a kept panel spans is in that panel's window, and so has a slot in that panel.
+pub proof fn spanned_change_has_slot(plan: Plan, lane: Lane, change: Change) {
+  require plan.lanes.has(lane) and lane.history.changes.has(change)
+  claim if is_spanned(plan.kept, change.at) { has_slot(plan.kept, change.at) }
 }
