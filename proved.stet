@@ -292,3 +292,17 @@ spec fn fit_on_show(line: [Cell], slot: Slot) -> Fit {
 spec fn is_trace(row: Strip, picture: Str, plan: Plan, lane: Lane, slot: Slot, tier: Tier) -> Bool {
   has_row(picture.bytes, row.text) and plan.pen.shows(row.cells, lane.history, slot, tier)
 }
+
+// The kept panels are chosen from those of the picture with no limit, and are drawn from the same
+// things.
+pub proof fn limit_leaves_layout_alone(tracks: [Track], options: Options) {
+  claim if Plan.of(tracks, options) returns some(plan)
+      and Plan.of(tracks, Options { ..options, last_panels: none }) returns some(whole) {
+    plan.panels == whole.kept
+      and plan.scale == whole.scale
+      and plan.margin == whole.margin
+      and plan.pen == whole.pen
+      and identical(plan.lanes, whole.lanes)
+      and identical(plan.events, whole.events)
+  }
+}
