@@ -96,6 +96,15 @@ Neighboring windows are joined unless something changed between them. Each windo
 panel, with every track's current value, however old. The changes before, between and after the
 windows are counted in a "Not shown" paragraph in that place. With no events, a focus does nothing.
 
+## Keeping only the end
+`Options { last_panels: 2 }` keeps the last two panels, just as they are in the whole picture, with
+or without a focus. The earlier ones are left out with their notes, and their changes are counted in
+a "Not shown" paragraph. The legend lists only what's in the panels that are kept.
+
+An event is never left out. An earlier panel that has one is kept too, so a picture with events can
+have more panels than you asked for. So are the panels between two kept ones if nothing changed
+between those two, since no paragraph would say that time was skipped.
+
 ## Reading a picture
 Each moment at which something changed has one column, with its time above it. When the width runs
 out, the picture continues in another panel, which begins with every track's current value.
@@ -135,29 +144,36 @@ An idle interval is compressed to the room that its time and labels need, plus u
 the mark, and never to fewer than four. If it's no wider than that anyway, it isn't compressed.
 
 A million changes on eight tracks take about four seconds, and make a few hundred MB of text. A
-small window on them takes a few hundredths of a second. A shortened label's note is repeated under
+small window on them takes a few hundredths of a second. `last_panels` saves the time that it takes
+to write the other panels, but they're still laid out. A shortened label's note is repeated under
 every panel that the label is in.
 
 ## What's proved
 These hold for any tracks and options, whenever `draw` returns. They're proved from your records, in
 whatever order they came, to the rulers and traces in the text (proved.stet, and the claims in
-parts/plan.stet, parts/focus.stet, parts/chart.stet and parts/trace.stet). Without a focus, or
-without events, the whole picture is one window.
+parts/plan.stet, parts/focus.stet, parts/cut.stet, parts/chart.stet and parts/trace.stet). Without a
+focus, or without events, the whole picture is one window. With `last_panels`, all the panels are
+laid out as this says, and what it says of the text holds for those that are kept.
 - **Order.** Each time in a window at which a track changed has one column, which all the tracks
   share. An earlier one is further left, or in an earlier panel, and the text has every panel, in
   order. The events and the ends of the windows have a column too, as do the earliest and latest
   records if they're in a window. No other time does.
-- **No change goes missing.** A change is drawn just if it's in focus. Any other is counted in
-  exactly one place, before, between or after the panels, and each count is what your records make
-  there. Writing the counts into the text is only tested.
+- **No change goes missing.** A change is drawn just if it's in focus and its panel is kept. Any
+  other is counted in exactly one place, before, between or after the kept panels, and each count is
+  what your records make there. Writing the counts into the text is only tested.
 - **Each change that's drawn has an edge,** and a track has no other edges. The exception is the
   value that the unfocused picture opens with, which has none. Where a track changed more than once
   at the same time, the edge is `║`.
 - **The windows are the ones that you asked for.** They cover each event's focus, as far as the
   picture goes, and each starts and ends where some event's does. Two are joined just if nothing
   changed between them, and no panel has parts of two.
-- **Every event is pointed at.** Its time's column has a pointer, and then the numbers of the events
-  at that time. Which caption goes with which number is only tested.
+- **The last panels are kept,** and so is each that has an event. Any other is kept only if it lies
+  between two of those with no change between them. Wherever panels are left out between two kept
+  ones, there's a change to count. The limit alters no panel's columns, nor the scale or the margin.
+  That a kept panel and its notes read exactly as they do without it is only tested, as is that the
+  text has no other panels.
+- **Every event is pointed at,** whatever `last_panels` is. Its time's column has a pointer, and then
+  the numbers of the events at that time. Which caption goes with which number is only tested.
 - **Even the briefest pulse is visible.** If on, off or unknown lasts any time at all in a window,
   it has a column that no edge, label or gap mark covers. A state's label follows its edge.
 - **Every panel begins with each track's current value,** which is that of its latest record. No
@@ -191,7 +207,8 @@ layout is proved to give each the room that's asked for it, but asking for enoug
 - Which characters the edges, strokes and marks are drawn with, in Unicode and in ASCII.
 - The choice of a scale, and that an interval is widened no more than its labels need.
 - That bursts, unsorted records, long texts and many events take about as long as a plain trace
-  does, and that a small window takes far less.
+  does, that a small window takes far less, and that the last panels take no longer than them all.
 
 The tests read generated pictures back, and compare their names, times, edges, strokes, widths,
-marks, notes, counts and legends with a plain model.
+marks, notes, counts and legends with a plain model. They compare each kept panel with the whole
+picture's, byte for byte.
