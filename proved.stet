@@ -41,7 +41,11 @@ pub proof fn no_change_goes_missing(tracks: [Track], options: Options, t: Size, 
 
   if Plan.of(tracks, options) is some(plan) and draw(tracks, options) returns picture {
     prove plan.lanes[t].history.changes.any(change => change.at == time)
-    prove has_slot(plan.panels, time) by { only_focus_is_drawn(tracks, options, t, index) }
+    prove has_slot(plan.panels, time) by {
+      // It's in focus, so it's laid out, whether or not its panel is kept.
+      only_focus_is_drawn(tracks, options, t, index)
+    }
+
     prove every p, slots in plan.kept {
       has_trace(picture.bytes, plan, plan.lanes[t], slots, :lower)
     } by {
@@ -114,6 +118,8 @@ pub proof fn each_change_is_drawn_or_counted_once(plan: Plan, lane: Lane, change
   }
 
   has_one_place(plan, change.at)
+
+  // That leaves the time that a kept panel spans, where every change is drawn.
   spanned_change_has_slot(plan, lane, change)
 }
 

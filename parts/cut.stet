@@ -28,17 +28,12 @@ pub fn kept_panels(
   for index, slots in panels {
     invariant 0 <= next <= index and kept.last() == panels[..next].last()
     invariant is_in_time_order(kept) and every seen in kept { panels[..next].has(seen) }
-    invariant every p in 0..index {
-      if is_needed(panels, p, last_panels, events.in_order) { kept.has(panels[p]) }
-    }
-
     invariant next == 0 or is_needed(panels, next - 1, last_panels, events.in_order)
     invariant every p, seen in panels {
       if kept.has(seen) { may_be_kept(panels, p, last_panels, events.in_order, lanes) }
     }
 
     invariant if first_of_last <= 0 { next == index and kept == panels[..index] }
-    invariant marks_each_skip(kept, panels, lanes)
 
     // Every event is pointed at, however early it is.
     if index < first_of_last and not slots.any(slot => events.has_time(slot.time)) { continue }
