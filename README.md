@@ -172,8 +172,8 @@ laid out as this says, and what it says of the text holds for those that are kep
   ones, there's a change to count. The limit alters no panel's columns, nor the scale or the margin.
   That a kept panel and its notes read exactly as they do without it is only tested, as is that the
   text has no other panels.
-- **Every event is pointed at,** whatever `last_panels` is. Its time's column has a pointer, and then
-  the numbers of the events at that time. Which caption goes with which number is only tested.
+- **Every event is pointed at,** whatever `last_panels` is. Its time's column has a pointer, and
+  then the numbers of the events at that time. Which caption goes with which number is only tested.
 - **Even the briefest pulse is visible.** If on, off or unknown lasts any time at all in a window,
   it has a column that no edge, label or gap mark covers. A state's label follows its edge.
 - **Every panel begins with each track's current value,** which is that of its latest record. No
