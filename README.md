@@ -149,52 +149,56 @@ to write the other panels, but they're still laid out. A shortened label's note 
 every panel that the label is in.
 
 ## What's proved
-These hold for any tracks and options, whenever `draw` returns. They're proved from your records, in
-whatever order they came, to the rulers and traces in the text (proved.stet, and the claims in
-parts/plan.stet, parts/focus.stet, parts/cut.stet, parts/chart.stet and parts/trace.stet). Without a
-focus, or without events, the whole picture is one window. With `last_panels`, all the panels are
-laid out as this says, and what it says of the text holds for those that are kept.
+These hold for any tracks and options, with the records in any order, whenever `draw` returns. It
+isn't proved that it never panics. Without a focus, or without events, the whole picture is one
+window. With `last_panels`, every panel is laid out by these rules, but only the kept ones are
+drawn. The claims are in proved.stet and the modules in parts/.
 - **Order.** Each time in a window at which a track changed has one column, which all the tracks
-  share. An earlier one is further left, or in an earlier panel, and the text has every panel, in
-  order. The events and the ends of the windows have a column too, as do the earliest and latest
-  records if they're in a window. No other time does.
-- **No change goes missing.** A change is drawn just if it's in focus and its panel is kept. Any
-  other is counted in exactly one place, before, between or after the kept panels, and each count is
-  what your records make there. Writing the counts into the text is only tested.
+  share. An earlier time is further left, or in an earlier panel, and the panels are drawn in order.
+  The events and the ends of the windows have a column too, as do the earliest and latest records if
+  they're in a window. No other time does.
+- **No change goes missing.** A change is drawn if it's in focus and its panel is kept. Otherwise
+  it's counted in exactly one place: before, between or after the kept panels. Each count matches
+  your records. Writing the counts into the text is only tested.
 - **Each change that's drawn has an edge,** and a track has no other edges. The exception is the
   value that the unfocused picture opens with, which has none. Where a track changed more than once
   at the same time, the edge is `║`.
 - **The windows are the ones that you asked for.** They cover each event's focus, as far as the
-  picture goes, and each starts and ends where some event's does. Two are joined just if nothing
-  changed between them, and no panel has parts of two.
+  picture goes, and each starts and ends where some event's focus does. Neighbors are joined if
+  nothing changed between them, and never otherwise. No panel has parts of two windows.
 - **The last panels are kept,** and so is each that has an event. Any other is kept only if it lies
-  between two of those with no change between them. Wherever panels are left out between two kept
-  ones, there's a change to count. The limit alters no panel's columns, nor the scale or the margin.
-  That a kept panel and its notes read exactly as they do without it is only tested, as is that the
-  text has no other panels.
-- **Every event is pointed at,** whatever `last_panels` is. Its time's column has a pointer, and
-  then the numbers of the events at that time. Which caption goes with which number is only tested.
-- **Even the briefest pulse is visible.** If on, off or unknown lasts any time at all in a window,
-  it has a column that no edge, label or gap mark covers. A state's label follows its edge.
-- **Every panel begins with each track's current value,** which is that of its latest record. No
-  column of a trace shows any other value, and a gap mark is only drawn where time is compressed.
-- **Focus never alters a value.** With a focus or without, a track shows its latest record at each
+  between two of those that have no change between them. Wherever panels are left out between two
+  kept ones, there's a change to count. The limit alters no panel's columns, nor the scale or the
+  margin. That a kept panel and its notes read exactly as they do without the limit is only tested.
+- **Every event is pointed at,** whatever `last_panels` is. Its column has a `^`, and then the
+  numbers of the events at that time. Which caption goes with which number is only tested.
+- **Even the briefest pulse is visible.** If on, off or unknown lasts any time at all in a kept
+  panel, it has a column that no edge, label or `≈` covers. A state's label follows its edge.
+- **Every panel begins with each track's current value,** which is that of its latest record by
+  then. No column of a trace shows a wrong value, and `≈` is only drawn where time is compressed.
+- **Focus never alters a value.** With a focus or without, a track shows its current value at each
   tick, and really had that value until the window's next tick.
 - **Breaks are marked.** The ruler has a tick at each moment. From one tick to the window's next,
-  it's right to within a column, or else has `≈` if it's narrower and dots if it's wider. The scale
+  it's to scale within a column, or else has `≈` if it's narrower and dots if it's wider. The scale
   is yours, if you gave one.
-- **Idle intervals are compressed, and no others.** An idle one has at most two columns more than
-  its time, its widest label or the latest event's mark needs, and a compressed one has at least
-  four.
-- The columns that are allotted to a panel fit in `width`, beside its margin.
+- **Only idle intervals are compressed,** and never to fewer than four columns. An idle one is at
+  most two columns wider than the room asked for by its widest text: the time over its tick, a label
+  or the latest event's mark.
+- **Each panel is laid out to fit in `width`,** with its margin. That no line of the text is wider
+  is only tested.
 
-The proofs count columns from the end of the margin, and take each glyph to be one column wide. They
-find each ruler, trace and row of marks at the end of some line of its panel, and don't say which
-line. They take a label's text as the package works it out, and don't say how many columns it or a
-mark covers in the text. Nor do they rule out a panic.
+These rules share three gaps, which only tests cover:
+- Each ruler, trace and row of marks is proved to be on some line of its panel, but not on which. So
+  it isn't proved that a trace is beside the right name.
+- It isn't proved that the text has nothing more, such as an extra line, or a panel that should have
+  been left out.
+- Columns are counted from the end of the margin, and each drawing character is taken to be one
+  wide. A label's text, the room that it asks for, and the columns that it or a mark really covers
+  are taken on trust.
 
-**Checked on every call:** no label covers its track's next change, and no mark covers the next. The
-layout is proved to give each the room that's asked for it, but asking for enough is only tested.
+**Checked on every call:** no label covers its track's next change, and no event's mark covers the
+next mark. If one did, `draw` would panic. The layout is proved to give each the room that it asks
+for, but asking for enough is only tested.
 
 **Only tested:**
 - The margin: the names, the words "on" and "off", and that the rows line up and are in order.
