@@ -29,3 +29,35 @@ README.md or NOTES.md allows each of these, but they could hurt a user.
 3. **Unquoted labels can be misread,** as the README warns. In ASCII, the state `x | y` and then the
    state `z` are drawn as `= x | y | z`, and only the ruler shows that there was one change. Going
    from the state "on" to `:on` and back at one time gives the note `on -> on -> on`.
+
+## 2027-01-09, at ffa06a0: no bug found
+This one looked where the review above didn't, again from a separate project.
+- 10,000 random inputs, each drawn again with one thing changed that shouldn't matter: records and
+  events shuffled, polls added, times and origin moved together to the ends of Int, tracks reversed,
+  a focus or `last_panels` that covers everything, and the legend's scale passed in. All agreed.
+- 2,500 inputs gave the same text natively, as JavaScript and as WebAssembly.
+- 6,000 pictures with Hebrew, Arabic, digits and brackets in their texts went through FriBidi, an
+  implementation of Unicode's bidirectional rules. No tick, edge, arrow or mark moved. Still no
+  browser was tried.
+- 22 labels, mostly in Asian and right-to-left scripts or with emoji, were printed in tmux 3.3a. All
+  lined up with the ruler, except the emoji in the first item below.
+- Size: irregular nanosecond times, a million shuffled records under a focus (0.2 s), 2,000 windows
+  on 2,000 tracks (6 s for 393 MB), and the largest `width`.
+
+### For the owner to decide
+README.md or NOTES.md allows each of these, or names the gap. The three above are still open.
+1. **In some terminals, emoji put changes in the wrong order.** The package takes ✔️, ⚠️ and 👍🏽 to
+   be two columns wide, as many terminals do. In tmux 3.3a they take one, one and four, and the
+   error adds up along a row. At 1 column to 1, let "db" alternate between "✔️ ok" and "⚠️ slow" at
+   0, 10, 20, 30 and 41, and "link" be "up" at 0 and "down" at 40. In tmux, db's change at 41 is in
+   column 45, left of link's at 40, in column 46. Its tick is in column 49. The README says only
+   that widths are "those of a terminal", and `:ascii` leaves labels as they are.
+2. **Notes can bury the log, even in one panel.** A flag that changes 5,000 times in each of ten
+   ticks of a coarse clock, with `last_panels: 1`, prints 3,466 lines, since every value is listed.
+   And a 40-line stack trace as another track's one state takes the ticket's heartbeat from 841
+   lines to 5,545, since it's given in full under every panel.
+3. **Choosing a scale is slow when the times are irregular.** A million state changes on eight
+   tracks took 5 s when evenly spaced, near the README's four, but 13 s with gaps from 1 ns to 10 s.
+   With `last_panels: 2`, those took 9 s for 30 lines, or 0.6 s when a scale was given.
+4. **Wrapping can hide a space.** At width 40, a caption of 40 x's and then "y" prints the same with
+   or without a space before the "y". That matters if a test failed over that very space.
