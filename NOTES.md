@@ -1,10 +1,7 @@
 # Notes
 
 ## Open questions about the spec
-- **May `last_panels` leave out a panel that has an event?** It doesn't, so a picture can have more
-  panels than were asked for. The ticket leaves out all the earlier panels, with their notes, but
-  doesn't name rule 8, which that would break. The other way is to keep strictly to the number, and
-  have rule 8 cover only the events in the panels that are kept.
+None.
 
 ## Rules that must always hold
 1. Changes that happened at the same time are in the same column.
@@ -17,6 +14,7 @@
 7. Focus never alters the value that a track shows at a time that's drawn.
 8. Every event is pointed at in its own time's column, and its caption can be read in full.
 9. A panel that's kept reads exactly as it does without `last_panels`, with the same notes.
+10. A panel that has an event is kept, on top of the number that `last_panels` asks for.
 
 ## Other rules
 - The values that the unfocused picture opens with are drawn without an edge. Any other change has
@@ -62,7 +60,6 @@
 ### Last panels
 - The panels, the margin and the scale are worked out for the whole picture, with any focus, before
   any panel is left out. One that's left out takes its notes and its legend entries with it.
-- An earlier panel that has an event is kept too (rule 8), on top of the number that was asked for.
-- So are the panels between two kept ones, if nothing changed between those two. There'd be no "Not
-  shown" paragraph in their place, so the ruler would skip time without saying so (rule 5).
+- The panels between two kept ones are kept too, if nothing changed between those two. There'd be no
+  "Not shown" paragraph in their place, so the ruler would skip time without saying so (rule 5).
 - One "Not shown" paragraph counts all that's left out in its place, by the focus or by this limit.
