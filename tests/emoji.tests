@@ -1,6 +1,7 @@
 // Terminals disagree about how wide an emoji of several characters is, so a picture has none, apart
 // from flags.
 import timelines { Event, Options, Scale, Track, Value, draw }
+import unicode
 
 const one_to_one = Scale { columns: 1, time: 1 }
 
@@ -49,4 +50,63 @@ test "a flag, a single emoji and a joiner in a word stay as they are" {
 test "two states that differ only by U+FE0F have an edge between them" {
   tracks = [Track("db", [(0, :state("\u{26a0}")), (6, :state("\u{26a0}\u{fe0f}"))])]
   expect draw(tracks, Options { scale: one_to_one }).lines()[2] == "db    ═ ⚠ ══╪ ⚠"
+}
+
+// What emoji are made of, and other characters that join with their neighbors.
+const parts: List<Text> = [
+  "\u{200d}",
+  "\u{fe0f}",
+  "\u{fe0e}",
+  "\u{20e3}",
+  "\u{301}",
+  "\u{600}",
+  "\u{903}",
+  "\u{e0067}",
+  "\u{1f3fb}",
+  "\u{1f3ff}",
+  "\u{1f1e9}",
+  "\u{1f468}",
+  "\u{2764}",
+  "1",
+  " ",
+]
+
+// One terminal measures each letter whole, and another adds up its characters. If they agree on
+// every letter, they agree on the column of everything.
+fn check_lines_up(picture: Str) {
+  for letter in unicode.graphemes(picture) {
+    expect unicode.display_width(letter) == letter.char_list().sum(c => unicode.char_width(c))
+  }
+}
+
+test "a picture lines up the same whether or not a terminal joins emoji" (
+  picks: List<u8>,
+  copies: u8,
+) {
+  text = picks.map(pick => parts[Int(pick) % parts.size]).join("").repeat(Int(copies) % 20 + 1)
+  check_lines_up(picture_with(text, 40))
+}
+
+fn caption_of(text: Str) -> Text {
+  draw([], Options { width: 200, events: [Event(0, text)] }).cut_text("^1 at 0:").1
+    else panic("no note")
+}
+
+test "so does every short run of those characters" {
+  var texts: List<Text> = [""]
+  for _ in 0..4 {
+    texts = texts.flat_map(text => parts.map(part => text + part))
+  }
+
+  for text in texts { check_lines_up(caption_of(text)) }
+}
+
+test "and so does every emoji, with whatever can be joined to it" {
+  ranges = unicode.property_ranges("Emoji") else panic("no emoji")
+  for range in ranges.chunks(2) {
+    for code in range[0]..=range[1] {
+      c = Char.of(u32(code)) else panic("not a character")
+      check_lines_up(caption_of("{c}\u{fe0f} {c}\u{1f3fd} {c}\u{200d}{c} {c}\u{fe0f}\u{200d}{c}"))
+    }
+  }
 }
