@@ -15,6 +15,8 @@ None.
 8. Every event is pointed at in its own time's column, and its caption can be read in full.
 9. A panel that's kept reads exactly as it does without `last_panels`, with the same notes.
 10. A panel that has an event is kept, on top of the number that `last_panels` asks for.
+11. A picture lines up the same whether a terminal measures an emoji whole or adds up its
+    characters' widths.
 
 ## Other rules
 - The values that the unfocused picture opens with are drawn without an edge. Any other change has
@@ -34,6 +36,9 @@ None.
 - A shortened label is given in full under every panel that it's in.
 - Control characters in names, labels, captions and the unit are written out, as in `\n` or
   `\u{1b}`.
+- A U+200D is inside an emoji if it joins two pictographs by Unicode's rule for graphemes, once
+  U+FE0F is left out. So one that only begins or ends an emoji stays.
+- A unit with nothing but U+FE0F counts as no unit.
 - The one legend comes last, and has only the entries for what's drawn.
 - Every line ends with a newline and has no trailing spaces. With no records and no events, the text
   is empty.

@@ -127,6 +127,12 @@ Widths are those of a terminal, where 接 takes two columns. A name, label, capt
 right-to-left text gets an invisible U+200E on each side, even with `:ascii`, so that a browser
 doesn't reverse the times and changes around it.
 
+Terminals disagree about how wide an emoji of several characters is, so none is drawn, apart from
+flags. In every name, label, caption and unit, U+FE0F is left out. A skin tone (U+1F3FB to U+1F3FF)
+and a U+200D inside an emoji are written out, as in `👍\u{1f3fd}` and `👨\u{200d}👩\u{200d}👧`. Any
+other U+200D stays. Two states that differ only by U+FE0F look alike, but still have an edge between
+them. **Fonts and browsers can still misalign emoji,** so leave them out where the columns matter.
+
 ## Options
 | Field | Default | Meaning |
 |-|-|-|
@@ -207,6 +213,8 @@ for, but asking for enough is only tested.
   lasted no time are only tested to be listed in order, and a caption or a shortened label to be
   given in full.
 - Escaping, measuring, shortening and wrapping text, and so that no line is wider than `width`.
+- That a picture lines up the same whether a terminal measures an emoji whole or adds up its
+  characters' widths.
 - That right-to-left text doesn't change the order in which a viewer shows the rest of its line.
 - Which characters the edges, strokes and marks are drawn with, in Unicode and in ASCII.
 - The choice of a scale, and that an interval is widened no more than its labels need.

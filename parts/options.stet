@@ -30,5 +30,6 @@ pub data Options {
 }
 
 pub fn Options.heading(self) -> Text {
-  if @unit.is_empty() { "time" } else { printable(@unit) }
+  unit = printable(@unit)
+  if unit.is_empty() { "time" } else { unit }
 }

@@ -1,5 +1,6 @@
 // Measures and fits the caller's text, in the columns that a terminal would give it.
 import unicode { display_width }
+import ./emoji
 
 // Makes the caller's text safe to put in a picture.
 pub fn printable(text: Str) -> Text { fenced(escaped(text)) }
@@ -9,21 +10,26 @@ pub fn printable_within(text: Str, columns: Int, ellipsis: Str) -> Text {
   fenced(unicode.truncate(escaped(text), columns, ellipsis))
 }
 
-// Writes out control characters, which could break a line or move the cursor.
+// Writes out control characters, which could break a line or move the cursor. It also takes apart
+// any emoji of several characters but a flag, since terminals disagree about how wide those are.
 fn escaped(text: Str) -> Text {
   var shown = ""
-  for c in text.chars {
+  for (at, c) in unicode.char_indices(text) {
     match c {
       '\n' => shown.add("\\n")
       '\r' => shown.add("\\r")
       '\t' => shown.add("\\t")
-      _ if c.is_unsafe_to_print() => shown.add("\\u\{{Int(c).hex(1)}}")
+      _ if c == emoji.selector => {}
+      _ if c.is_unsafe_to_print() or emoji.is_skin_tone(c) => shown.add(written_out(c))
+      _ if c == emoji.joiner and emoji.joins_at(text, at) => shown.add(written_out(c))
       else => shown.push_char(c)
     }
   }
 
   shown
 }
+
+fn written_out(c: Char) -> Text { "\\u\{{Int(c).hex(1)}}" }
 
 const left_to_right_mark = "\u{200e}"
 
@@ -78,7 +84,7 @@ fn pieces(word: Str, width: Int) -> List<Text> {
 }
 
 // Splits a letter before each character that takes room. One that takes none stays with the one
-// before it, whose width it may change, as U+FE0F does an emoji's.
+// before it, as an accent does.
 fn spacing_parts(letter: Str) -> List<Text> {
   var parts = List<Text>()
   for c in letter.chars {

@@ -42,6 +42,10 @@ test "a skin tone and a joiner inside an emoji are written out, and U+FE0F is le
   check_reads("\u{1f3f3}\u{fe0f}\u{200d}\u{1f308}", `🏳\u{200d}🌈`)
 }
 
+test "a text with nothing but U+FE0F reads as an empty one does" {
+  expect picture_with("\u{fe0f}", 80) == picture_with("", 80)
+}
+
 test "a flag, a single emoji and a joiner in a word stay as they are" {
   text = each("\u{1f1eb}\u{1f1f7}", "✅", "接", "\u{915}\u{94d}\u{200d}\u{937}")
   check_reads(text, text)
