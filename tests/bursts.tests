@@ -52,3 +52,65 @@ test "states that only look alike aren't counted as the same pair" {
   expect notes_of(draw([track], Options { width: 200 }))
     == ["* f at 5: {"off → on → ".repeat(10)}off"]
 }
+
+const values: List<(Value, Text)> = [
+  (:on, "on"),
+  (:off, "off"),
+  (:unknown, "unknown"),
+  (:state("up"), "up"),
+  (:state("down"), "down"),
+]
+
+type Pick = Int where 0 <= it <= 4
+type Length = Int where 0 <= it <= 45
+
+// Two values take turns, until there have been this many.
+data Burst { first: Pick, second: Pick, length: Length }
+
+// Returns the names of the values that a track goes through in these bursts, and the note on them.
+fn names_and_note(bursts: [Burst], width: Int) -> (List<Text>, Text) {
+  var track = Track("f", [(0, :state("new")), (0, :state("ready"))])
+  var names: List<Text> = ["unknown", "new", "ready"]
+  for burst in bursts {
+    for n in 0..burst.length {
+      (value, name) = values[if n % 2 == 0 { burst.first } else { burst.second }]
+      track.record(0, value)
+      if names.last() != name { names.push(name) }
+    }
+  }
+
+  note = draw([track], Options { width }).cut_text("* f at 0: ").1 else panic("no note")
+  (names, note.cut_text("\n\n").0.lines().join(" "))
+}
+
+type PageWidth = Int where 40 <= it <= 100
+
+test "any burst can be read back from its note, which counts every pair that it can" (
+  bursts: List<Burst>,
+  width: PageWidth,
+) {
+  (names, note) = names_and_note(bursts, width)
+  var read = List<Text>()
+  for item in note.replace(" → ", ",").replace(" times", "").split(',') {
+    if item.starts_with("(") {
+      read.push(item.trim_prefix("("))
+    } else if item.cut_text(") ") is (second, some(digits)) {
+      count = digits.to_int() else panic("no count")
+      first = read.pop() else panic("no pair")
+      expect count >= 10
+      for _ in 0..count { read.append([copy first, copy second]) }
+      expect not comes_again(names[read.size..], [copy first, copy second], 1)
+    } else {
+      rest = names[read.size..]
+      expect rest.size < 2 or not comes_again(rest, rest[..2], 10)
+      read.push(item)
+    }
+  }
+
+  expect read == names
+}
+
+// The names begin with the pair, this many times in a row.
+fn comes_again(names: [Text], pair: [Text], count: Int) -> Bool {
+  names.first_items(2 * count) == List.filled(count, copy pair).flatten()
+}
