@@ -17,6 +17,7 @@ None.
 10. A panel that has an event is kept, on top of the number that `last_panels` asks for.
 11. A picture lines up the same whether a terminal measures an emoji whole or adds up its
     characters' widths.
+12. Every value that lasted no time can be read back from its note, in order.
 
 ## Other rules
 - The values that the unfocused picture opens with are drawn without an edge. Any other change has
@@ -32,6 +33,8 @@ None.
 - A widened interval is a break in the scale too, and has a mark of its own.
 - A pulse that starts and ends at the same time has one column, with a mark of its own, and a note
   under the panel lists the values in order.
+- A note's pairs are found by their values, and not by how they read. So the state "on" doesn't
+  continue a run of on and off.
 - Labels are never quoted, even if they look like something else.
 - A shortened label is given in full under every panel that it's in.
 - Control characters in names, labels, captions and the unit are written out, as in `\n` or

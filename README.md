@@ -119,6 +119,11 @@ out, the picture continues in another panel, which begins with every track's cur
 | `…` | `...` | The label is wider than a panel. A note gives it in full |
 | `^1`, `^2-4` | The same | An event, or several at one time. A note gives each one's caption |
 
+A note reads its values from the left. Where the next two come as a pair ten or more times in a row,
+it gives the pair once, with the number of whole pairs, as in `unknown → (on → off) 2500 times`. No
+value is ever left out, so any other burst, such as one that goes round three values, is still listed
+in full, however long it is.
+
 Labels aren't quoted, so some can be misread. In a note, a state called "on", "off" or "unknown"
 reads like that value, and a label with an arrow in it like two values. In ASCII, `x | y` reads like
 a change. A backslash and an n read like an escaped newline, in a caption too.
@@ -180,6 +185,9 @@ drawn. The claims are in proved.stet and the modules in parts/.
   numbers of the events at that time. Which caption goes with which number is only tested.
 - **Even the briefest pulse is visible.** If on, off or unknown lasts any time at all in a kept
   panel, it has a column that no edge, label or `≈` covers. A state's label follows its edge.
+- **Counting pairs loses no value.** A burst's single values and counted pairs, spelled out, are just
+  the values that they were made from, in order. Finding those values, which pairs get a count, and
+  writing the note are only tested.
 - **Every panel begins with each track's current value,** which is that of its latest record by
   then. No column of a trace shows a wrong value, and `≈` is only drawn where time is compressed.
 - **Focus never alters a value.** With a focus or without, a track shows its current value at each

@@ -228,6 +228,17 @@ test "a link that drops many times at one moment is drawn promptly" {
   }
 
   picture = draw([link])
+  expect picture.ends_with("* link at 0: (unknown → on) 150000 times\n")
+  expect not picture.contains("░")
+}
+
+test "so is one that goes round three values, and they're all listed" {
+  var link = Track("link")
+  for _ in 0..100_000 {
+    for value in [Value.unknown, Value.on, Value.off] { link.record(0, value) }
+  }
+
+  picture = draw([link])
   expect picture.count("→") == 299_999 and not picture.contains("░")
 }
 

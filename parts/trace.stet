@@ -1,5 +1,6 @@
 // Draws one track across one panel.
 import unicode
+import ./burst
 import ./glyphs { Charset, Glyph }
 import ./history { History, Step, Window, value_at }
 import ./ruler { Slot, is_row }
@@ -86,7 +87,8 @@ pub fn Pen.note(self, history: History, slot: Slot) -> Text? {
   step = history.step_at(slot.time)
   if not step.brief.is_empty() {
     values = [step.before] + step.brief.map(change => change.value) + [step.after]
-    return values.map(value => describe(value)).join(" {Glyph.arrow.text(@charset)} ")
+    arrow = " {Glyph.arrow.text(@charset)} "
+    return burst.items(values).map(item => describe_item(item, arrow)).join(arrow)
   }
 
   if not writes_value(slot, step) { return none }
@@ -96,6 +98,13 @@ pub fn Pen.note(self, history: History, slot: Slot) -> Text? {
 
 // A value is written out at the start of a panel, whether or not it has changed.
 fn writes_value(slot: Slot, step: Step) -> Bool { slot.start == 0 or step.is_change() }
+
+fn describe_item(item: burst.Item, arrow: Str) -> Text {
+  match item {
+    :single(value) => describe(value)
+    :pairs(first, second, count) => "({describe(first)}{arrow}{describe(second)}) {count} times"
+  }
+}
 
 fn describe(value: Value) -> Text {
   match value {

@@ -56,6 +56,11 @@ fn main() -> u8 {
       }
     }
 
+    // No pair comes often enough to be counted, so every value is listed.
+    var restless = alternating(:off, :on, timing)
+    for n in 0..record_count by 19 { restless.changes[n].value = :unknown }
+    if not is_prompt("short runs, {timing}", [restless], Options {}, limit) { slow += 1 }
+
     // In a single panel, each of these texts is only written once.
     long = "word ".repeat(2 * record_count)
     tracks = [alternating(:off, :on, timing), Track(long, [(-record_count, :state(long))])]

@@ -175,6 +175,19 @@ fn name_of(value: Value) -> Text {
   }
 }
 
+// The model of a note: each value in turn, or a pair and its count if it comes ten times or more.
+fn listed(values: [Value]) -> Text {
+  pairs = values.chunks(2).list()
+  count = pairs.find_where(pair => pair != pairs[0]) else pairs.size
+  (item, rest) = if count >= 10 {
+    ("({name_of(values[0])}→{name_of(values[1])}) {count} times", values[2 * count..])
+  } else {
+    (name_of(values[0]), values[1..])
+  }
+
+  if rest.is_empty() { item } else { "{item}→{listed(rest)}" }
+}
+
 fn is_edge(c: Char) -> Bool { "│┌┐└┘╞╪╡║".contains("{c}") }
 
 // Checks one track's rows, of which the last is the lower.
@@ -261,7 +274,7 @@ fn check_notes(panel: Panel, tracks: [Track], events: [Event], origin: Int) {
       values = values_at(track, time)
       heading = "* {track.name} at {i128(time) - origin}:"
       if values.size > 2 {
-        expected.add("{heading} {values.map(name_of).join("→")}")
+        expected.add("{heading} {listed(values)}")
       } else if values[values.size - 1] is :state(label) and room_for(label) > panel.space() {
         if n == 0 or values.size > 1 { expected.add("{heading} {label}") }
       }
@@ -417,8 +430,8 @@ fn check_picture(tracks: [Track], options: Options) {
   picture = draw(tracks, options)
   expect picture.lines().all(line => unicode.display_width(line) <= options.width)
   (drawn, legend) = cut_legend(picture)
-  sections = "\n{drawn}".split_text("\ntime").list()
-  panels = sections[1..].map(text => read_panel("time{cut_not_shown(text).0}", options))
+  sections = "\n{drawn}".split_text("\ntime ").list()
+  panels = sections[1..].map(text => read_panel("time {cut_not_shown(text).0}", options))
 
   windows = expected_windows(tracks, options)
   expect panels.flat_map(panel => copy panel.times) == windows.flatten()
@@ -480,7 +493,7 @@ fn check_last_panels(tracks: [Track], options: Options, limit: Int) {
   whole = draw(tracks, options)
   picture = draw(tracks, Options { ..options, last_panels: limit })
   (whole_drawn, whole_legend) = cut_legend(whole)
-  texts = "\n{whole_drawn}".split_text("\ntime").list()[1..].map(text => panel_text(text))
+  texts = "\n{whole_drawn}".split_text("\ntime ").list()[1..].map(text => panel_text(text))
   if texts.size <= limit {
     expect picture == whole
     return
@@ -490,7 +503,7 @@ fn check_last_panels(tracks: [Track], options: Options, limit: Int) {
   times = panels.map(panel => copy panel.times)
   kept = expected_kept(times, limit, tracks.flat_map(change_times), options.events)
   (drawn, legend) = cut_legend(picture)
-  sections = "\n{drawn}".split_text("\ntime").list()
+  sections = "\n{drawn}".split_text("\ntime ").list()
   expect sections[1..].map(text => panel_text(text)) == kept.map(p => copy texts[p])
   expect options.events.all(event => kept.any(p => times[p].has(event.at)))
 
@@ -509,7 +522,7 @@ fn check_last_panels(tracks: [Track], options: Options, limit: Int) {
 }
 
 // A panel and its notes, without the blank lines that follow them.
-fn panel_text(section: Str) -> Text { "time{cut_not_shown(section).0.trim_end()}\n" }
+fn panel_text(section: Str) -> Text { "time {cut_not_shown(section).0.trim_end()}\n" }
 
 test "a picture says what was recorded" (
   records: List<Record>,
@@ -553,6 +566,18 @@ fn busy_records(edit rng: random.Rng, count: Int) -> List<Record> {
 test "so does a long, busy one" (seed: u64, width: PageWidth) {
   var rng = random.new(seed)
   check_picture(tracks_of(busy_records(edit rng, 80)), Options { width })
+}
+
+test "and one with a burst between two values" (
+  records: List<Record>,
+  first: Record,
+  second: Choice,
+  count: Small,
+  width: PageWidth,
+) {
+  burst =
+    List.filled(count, [first, Record { ..first, choice: second }]).flat_map(pair => copy pair[..])
+  check_picture(tracks_of(records + burst), Options { width })
 }
 
 test "and a busy one with many events and small windows" (
