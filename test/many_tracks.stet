@@ -1,6 +1,7 @@
 // Checks that a short picture of many tracks takes about the time and the memory that as many
 // changes on eight tracks do.
-import timelines { Options, Scale, Track, Value }
+import random
+import timelines { Options, Scale, Track }
 import unix { Process }
 
 // Many tracks may take this many times as much of each.
@@ -8,12 +9,24 @@ const tolerance = 3
 
 const last_two = Options { last_panels: 2 }
 
-// The changes come 10 apart, and go to the tracks in turn.
-fn in_turn(track_count: Size, change_count: Size) -> List<Track> {
-  var tracks = List.filled_by(track_count, n => Track("t{n}"))
+// Which track each change goes to, and what its label is.
+type Shape = in_turn | one_busy | at_random | many_widths
+
+// The changes come 10 apart. Each track's states are "idle", "busy", "idle" and so on.
+fn tracks_of(shape: Shape, track_count: Size, change_count: Size) -> List<Track> {
+  var tracks = List.filled_by(track_count, n => Track("t{n}")), rng = random.new(1)
   for n in 0..change_count {
-    label = if n / track_count % 2 == 0 { "idle" } else { "busy" }
-    tracks[n % track_count].record(10 * n, :state(label))
+    edit track = tracks[
+      match shape {
+        :in_turn | :many_widths => n % track_count
+        :one_busy => min(n, track_count - 1)
+        :at_random => rng.below(track_count)
+      }
+    ]
+
+    label = if track.changes.size % 2 == 0 { "idle" } else { "busy" }
+    extra = if shape == :many_widths { rng.below(80) } else { 0 }
+    track.record(10 * n, :state(label + "!".repeat(extra)))
   }
 
   tracks
@@ -76,7 +89,15 @@ fn is_drawn_right(tracks: [Track]) -> Bool {
 fn band(start: Str, columns: Int) -> Text { start + "═".repeat(columns - start.char_count()) }
 
 fn main() -> u8 {
-  eight = usage_of(in_turn(8, 1_000_000))
-  hundred = in_turn(100, 1_000_000)
+  // The most memory so far never goes down, so what should need less is drawn first.
+  baselines = Shape.all.map(shape => usage_of(tracks_of(shape, 8, 100_000)))
+  for n, shape in Shape.all {
+    if not is_cheap("1,000 tracks, {shape}", tracks_of(shape, 1000, 100_000), baselines[n]) {
+      return 1
+    }
+  }
+
+  eight = usage_of(tracks_of(:in_turn, 8, 1_000_000))
+  hundred = tracks_of(:in_turn, 100, 1_000_000)
   if is_drawn_right(hundred) and is_cheap("100 tracks in turn", hundred, eight) { 0 } else { 1 }
 }
