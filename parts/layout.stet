@@ -1,21 +1,12 @@
 // Allots columns to the moments, and splits them into panels. It knows nothing about characters.
-import ./scale { Positive, Scale, Span }
+import ./content { Content, Interval, Label, is_on_show }
+import ./scale { Positive, Scale }
 
 // One column shows the moment's changes, and one shows the values that they led to.
 pub const narrowest = 2
 
 // A gap gets two extra columns, so that its mark is clear of the labels and the values.
 const gap_margin = 2
-
-// Text that's on show during an interval. It's written at the start of the interval `since`, and
-// takes `room` columns. If it `ends`, the next moment replaces it. If it `repeats`, it's written
-// again at the start of each later panel.
-pub data Label { since: Size, room: Size, ends: Bool, repeats: Bool = true }
-
-// Whether it's written in the panel that begins with the interval `first`.
-fn Label.is_written(self, first: Size) -> Bool { @repeats or @since >= first }
-
-pub data Interval { span: Span, labels: List<Label> }
 
 // An interval that would take more than `idle_width` columns is compressed.
 pub data Page { width: Int, idle_width: Positive } where width >= narrowest + gap_margin
@@ -24,8 +15,10 @@ pub data Page { width: Int, idle_width: Positive } where width >= narrowest + ga
 // `edges[n]` up to `edges[n + 1]`, and that interval's moment is drawn in the first of them.
 pub data Panel { first: Size, edges: List<Int> }
 
-pub fn lay_out(intervals: [Interval], scale: Scale, page: Page) -> List<Panel> {
-  require labels_can_fit(intervals, page)
+pub fn lay_out(content: Content, scale: Scale, page: Page) -> List<Panel> {
+  require labels_can_fit(content.intervals, page)
+
+  spec intervals = content.intervals
 
   // Each interval is in exactly one panel, and the panels are in order.
   claim ends_at(result) == intervals.size
@@ -44,10 +37,10 @@ pub fn lay_out(intervals: [Interval], scale: Scale, page: Page) -> List<Panel> {
   claim terminates
 
   var panels = List<Panel>(), next = 0
-  while next < intervals.size {
-    decreases intervals.size - next
+  while next < content.intervals.size {
+    decreases content.intervals.size - next
 
-    panel = fill_panel(intervals, next, scale, page)
+    panel = fill_panel(content, next, scale, page)
     next += panel.edges.size - 1
     panels.push(panel)
   }
@@ -56,51 +49,66 @@ pub fn lay_out(intervals: [Interval], scale: Scale, page: Page) -> List<Panel> {
 }
 
 // Takes as many intervals as fit, starting from `first`. One that's open-ended is the last.
-fn fill_panel(intervals: [Interval], first: Size, scale: Scale, page: Page) -> Panel {
-  proved require first < intervals.size and labels_can_fit(intervals, page)
+fn fill_panel(content: Content, first: Size, scale: Scale, page: Page) -> Panel {
+  proved require first < content.intervals.size and labels_can_fit(content.intervals, page)
+
+  spec intervals = content.intervals
+
   claim result.first == first and first + result.edges.size - 1 <= intervals.size
   claim is_in_order(result, page)
   claim has_room(result, intervals)
   claim compresses_idle_time(result, intervals, scale, page)
   claim stops_at_open_end(result, intervals)
 
-  var edges: List<Int> = [0], right_edge = 0
-  for index in first..intervals.size {
+  // `overhang` is how far the labels so far run past the last edge.
+  var edges: List<Int> = [0], right_edge = 0, overhang: Int = content.repeated_rooms[first]
+  for index in first..content.intervals.size {
     invariant every edge in edges { edge <= edges[index - first] }
     invariant replaced_labels_fit(intervals, first, edges)
-    invariant index == first or every label in intervals[index - 1].labels {
-      fits(label, first, edges[..index - first], right_edge)
+    invariant index == first or every label: Label {
+      if is_on_show(label, intervals, index - 1) {
+        fits(label, first, edges[..index - first], right_edge)
+      }
+    }
+
+    invariant every label: Label {
+      if is_on_show(label, intervals, index) and label.since < index {
+        fits(label, first, edges, edges[index - first] + overhang)
+      }
+    }
+
+    invariant overhang <= 0 or any label: Label {
+      is_on_show(label, intervals, index)
+        and not fits(label, first, edges, edges[index - first] + overhang - 1)
     }
 
     invariant compresses_idle_time(Panel { first, edges }, intervals, scale, page)
 
     // The latest interval has a fair width whether it turns out to end the panel or not.
     invariant index == first
-      or is_fair_width(right_edge - edges[index - first - 1], intervals[index - 1], scale, page)
+      or is_fair_width(right_edge - edges[index - first - 1], intervals, index - 1, scale, page)
 
-    interval = intervals[index]
+    interval = content.intervals[index]
     start = edges[index - first]
+    overhang = max(overhang, content.new_rooms[index])
 
     // A label only widens the last interval that it's in, and so breaks the scale in one place.
-    var needed = narrowest, needed_if_last = narrowest
-    for done, label in interval.labels {
-      invariant every seen in interval.labels[..done] {
-        fits(seen, first, edges, start + if seen.ends { needed } else { needed_if_last })
-      }
+    var needed = max(narrowest, interval.time_room)
+    for done, label in interval.ending {
+      invariant every seen in interval.ending[..done] { fits(seen, first, edges, start + needed) }
+      invariant max(narrowest, interval.time_room) <= needed
+      invariant needed <= max(max(narrowest, interval.time_room), overhang)
 
-      invariant narrowest <= needed <= needed_if_last <= widest_room(interval.labels)
-
-      if not label.is_written(first) { continue }
-      overhang = label.room - (start - edges[max(label.since - first, 0)])
-      needed_if_last = max(needed_if_last, overhang)
-      if label.ends { needed = max(needed, overhang) }
+      if label.since < first and not label.repeats { continue }
+      needed = max(needed, label.room - (start - edges[max(label.since - first, 0)]))
     }
 
     width = interval_width(interval.span.true_width(scale), needed, page)
-    width_if_last = max(width, needed_if_last)
+    width_if_last = max(width, overhang)
     if width_if_last > page.width - start { break }
     edges.push(start + width)
     right_edge = start + width_if_last
+    overhang = width_if_last - width
     if interval.span.end is none { break }
   }
 
@@ -116,9 +124,9 @@ fn interval_width(true_width: i128?, needed: Int, page: Page) -> Int {
 }
 
 fn labels_can_fit(intervals: [Interval], page: Page) -> Bool {
-  every index, interval in intervals {
-    interval.labels.all(label => label.since <= index and label.room <= page.width)
-  }
+  intervals.all(interval => {
+    interval.time_room <= page.width and interval.ending.all(label => label.room <= page.width)
+  })
 }
 
 // The index of the first interval that comes after these panels.
@@ -152,27 +160,32 @@ pub spec fn compresses_idle_time(
   page: Page,
 ) -> Bool {
   panel.first + panel.edges.size - 1 <= intervals.size and every n in 1..panel.edges.size {
-    is_fair_width(panel.edges[n] - panel.edges[n - 1], intervals[panel.first + n - 1], scale, page)
+    is_fair_width(panel.edges[n] - panel.edges[n - 1], intervals, panel.first + n - 1, scale, page)
   }
 }
 
 // An idle interval takes at most two columns more than its widest label, but is never cut to fewer
 // than four. No other interval is cut at all.
-pub spec fn is_fair_width(width: Int, interval: Interval, scale: Scale, page: Page) -> Bool {
-  true_width = interval.span.exact_width(scale) else return true
+pub spec fn is_fair_width(
+  width: Int,
+  intervals: [Interval],
+  index: Int,
+  scale: Scale,
+  page: Page,
+) -> Bool {
+  true_width = intervals.get(index)?.span.exact_width(scale) else return true
   if true_width > page.idle_width or true_width > page.width {
-    min(true_width, 4) <= width <= widest_room(interval.labels) + 2
+    min(true_width, 4) <= width and calls_for(width - 2, intervals, index)
   } else {
     width >= true_width
   }
 }
 
-pub spec fn widest_room(labels: [Label]) -> Int {
-  claim result >= 2 and every label in labels { label.room <= result }
-  claim result == 2 or any label in labels { label.room == result }
-
-  last = labels.last() else return 2
-  max(widest_room(labels[..labels.size - 1]), last.room)
+// Any interval takes this much room, or else this one's time does, or a label that's on show in it.
+pub spec fn calls_for(room: Int, intervals: [Interval], index: Int) -> Bool {
+  room <= 2
+    or (intervals.get(index) is some(interval) and room <= interval.time_room)
+    or any label: Label { is_on_show(label, intervals, index) and room <= label.room }
 }
 
 // Each label fits before it's replaced, and before the panel ends.
@@ -181,16 +194,19 @@ spec fn has_room(panel: Panel, intervals: [Interval]) -> Bool {
   count >= 1
     and panel.first + count <= intervals.size
     and replaced_labels_fit(intervals, panel.first, panel.edges)
-    and every label in intervals[panel.first + count - 1].labels {
-      fits(label, panel.first, panel.edges[..count], panel.edges[count])
+    and every label: Label {
+      if is_on_show(label, intervals, panel.first + count - 1) {
+        fits(label, panel.first, panel.edges[..count], panel.edges[count])
+      }
     }
 }
 
 spec fn replaced_labels_fit(intervals: [Interval], first: Size, edges: [Int]) -> Bool {
   first + edges.size - 1 <= intervals.size and every n in 1..edges.size {
-    every label in intervals[first + n - 1].labels {
-      if label.ends { fits(label, first, edges[..n], edges[n]) }
-    }
+    edges[n - 1] + intervals[first + n - 1].time_room <= edges[n]
+      and every label in intervals[first + n - 1].ending {
+        fits(label, first, edges[..n], edges[n])
+      }
   }
 }
 

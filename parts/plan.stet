@@ -2,11 +2,12 @@
 part plan_lemmas
 
 import unicode { display_width }
+import ./content { Content, Interval, Label }
 import ./cut
 import ./events { Event, Events, numbers_of }
 import ./focus { ends_window }
 import ./history { History, Window, is_in_window, value_at }
-import ./layout { Interval, Label, Page }
+import ./layout { Page, calls_for }
 import ./options { Options }
 import ./ruler { Slot, is_panel }
 import ./scale { Scale, Span }
@@ -135,14 +136,18 @@ pub fn Plan.of(tracks: [Track], options: Options) -> Plan? {
   margin = Margin(lanes, options)
   width = options.width - margin.name_width - margin.level_width
   pen = Pen { charset: options.charset, start: extent.start, width }
-  intervals = intervals_between(moments, windows, lanes, events, pen, options.origin)
+  content = Content(intervals_between(moments, windows, lanes, events, pen, options.origin))
   page = Page { width, idle_width: options.idle_width }
-  scale = options.scale else zoom.best_scale(intervals, page)
-  prove every i, interval in intervals {
-    needs_room(layout.widest_room(interval.labels), moments[i], lanes, events, pen, options.origin)
+  scale = options.scale else zoom.best_scale(content, page)
+  prove every i, time in moments {
+    every room: Int {
+      if calls_for(room, content.intervals, i) {
+        needs_room(room, time, lanes, events, pen, options.origin)
+      }
+    }
   }
 
-  panels = arrange(moments, windows, intervals, scale, page)
+  panels = arrange(moments, windows, content, scale, page)
   prove every time: Int { has_slot(panels, time) == moments.has(time) }
   prove every time: Int {
     if history.is_change_time(all_histories, time) {
@@ -151,23 +156,6 @@ pub fn Plan.of(tracks: [Track], options: Options) -> Plan? {
   }
 
   prove panels.first()?.first()?.time == moments[0]
-  prove every p, slots in panels {
-    every n, slot in slots {
-      if time_after(panels, windows, p, n) is some(next) {
-        any interval in intervals {
-          room = layout.widest_room(interval.labels)
-          needs_room(room, slot.time, lanes, events, pen, options.origin)
-            and is_cut_if_idle(
-              slot,
-              scale.columns_between(slot.time - moments[0], next - moments[0]),
-              page,
-              room,
-            )
-        }
-      }
-    }
-  }
-
   kept = cut.kept_panels(panels, options.last_panels, events, lanes)
   Plan { lanes, events, windows, margin, pen, scale, panels, kept }
 }
@@ -236,24 +224,23 @@ fn intervals_between(
   var intervals = List.filled_by(moments.size, index => {
     is_last = focus.is_last_in_window(windows, moments[index])
     end = if is_last { none } else { elapsed(moments[0], moments[index + 1]) }
-    time = Label { since: index, room: ruler.time_room(moments[index], origin), ends: true }
-
-    Interval { span: Span { start: elapsed(moments[0], moments[index]), end }, labels: [time] }
+    span = Span { start: elapsed(moments[0], moments[index]), end }
+    Interval { span, time_room: ruler.time_room(moments[index], origin) }
   })
 
   for lane in lanes {
     changes = lane.history.changes
+    var until: Size = 0
     for n, change in changes {
       if change.value is not :state(_) { continue }
-      (since, until) = indexes_between(moments, change.at, changes.get(n + 1)?.at)
+      since = index_from(moments, change.at, guess: until)
+      until = index_from(moments, changes.get(n + 1)?.at, guess: since + 1)
 
       // Measuring takes time, so it's skipped for a label that isn't drawn.
       if since == until { continue }
       room = pen.label_room(change.value) else panic("a state has a label")
-      for index in since..until {
-        prove value_at(changes, moments[index]) == change.value
-        intervals[index].labels.push(Label { since, room, ends: index + 1 == until })
-      }
+      prove every index in since..until { value_at(changes, moments[index]) == change.value }
+      intervals[until - 1].ending.push(Label { since, room })
     }
   }
 
@@ -262,20 +249,21 @@ fn intervals_between(
     invariant asks_only_for_labels(intervals, moments, lanes, events, pen, origin)
 
     room = events.mark_room(event.at) else continue
-    (since, until) = indexes_between(moments, event.at, events.in_order.get(n + 1)?.at)
-    for index in since..until {
-      prove is_mark_room(room, moments[index], events.in_order)
-      intervals[index].labels.push(Label { since, room, ends: index + 1 == until, repeats: false })
-    }
+    since = index_from(moments, event.at, guess: 0)
+    until = index_from(moments, events.in_order.get(n + 1)?.at, guess: since + 1)
+    if since == until { continue }
+    prove every index in since..until { is_mark_room(room, moments[index], events.in_order) }
+    intervals[until - 1].ending.push(Label { since, room, repeats: false })
   }
 
   intervals
 }
 
-// The index of the first moment from `start` on, and of the first from `end` on, if there's an end.
-fn indexes_between(moments: [Int], start: Int, end: Int?) -> (Int, Int) {
-  since = moments.partition_point(time => time < start)
-  (since, end.map(limit => moments.partition_point(time => time < limit)) else moments.size)
+// The index of the first moment from this time on, or their number if there's no time. A label
+// often begins where another ended, and ends a moment later, so a guess can save the search.
+fn index_from(moments: [Int], start: Int?, guess: Int) -> Size {
+  limit = start else return moments.size
+  if moments.get(guess) == limit { guess } else { moments.partition_point(time => time < limit) }
 }
 
 fn elapsed(start: Int, time: Int) -> u64 { u64(i128(time) - start) }
@@ -284,12 +272,13 @@ fn elapsed(start: Int, time: Int) -> u64 { u64(i128(time) - start) }
 fn arrange(
   moments: [Int],
   windows: [Window],
-  intervals: [Interval],
+  content: Content,
   scale: Scale,
   page: Page,
 ) -> List<List<Slot>> {
   proved require moments.size > 0 and history.is_rising(moments)
-  proved require has_spans_of(intervals, moments, windows) and fills_windows(moments, windows)
+  proved require has_spans_of(content.intervals, moments, windows)
+    and fills_windows(moments, windows)
   claim every slots in result { is_panel(slots, page.width) }
   claim is_in_time_order(result)
   claim every time in moments { has_slot(result, time) }
@@ -303,24 +292,19 @@ fn arrange(
   claim every p, slots in result {
     every n, slot in slots {
       if time_after(result, windows, p, n) is some(next) {
-        any i, interval in intervals {
-          slot.time == moments[i]
-            and is_cut_if_idle(
-              slot,
-              scale.columns_between(slot.time - moments[0], next - moments[0]),
-              page,
-              layout.widest_room(interval.labels),
-            )
+        true_width = scale.columns_between(slot.time - moments[0], next - moments[0])
+        any i, time in moments {
+          slot.time == time and is_cut_if_idle(slot, true_width, page, content.intervals, i)
         }
       }
     }
   }
 
-  laid_out = layout.lay_out(intervals, scale, page)
-  panels = laid_out.map(panel => ruler.slots(panel, moments, intervals, scale))
+  laid_out = layout.lay_out(content, scale, page)
+  panels = laid_out.map(panel => ruler.slots(panel, moments, content.intervals, scale))
 
   prove every p, slots in panels { is_panel(slots, page.width) } by {
-    slots_fill_panel(slots, laid_out[p], moments, intervals, scale, page)
+    slots_fill_panel(slots, laid_out[p], moments, content.intervals, scale, page)
   }
 
   prove every p, slots in panels { is_in_one_window(slots, windows) } by {
@@ -451,11 +435,17 @@ pub spec fn Plan.compresses_idle_time(self, options: Options) -> Bool {
   }
 }
 
-spec fn is_cut_if_idle(slot: Slot, true_width: Int, page: Page, room: Int) -> Bool {
+spec fn is_cut_if_idle(
+  slot: Slot,
+  true_width: Int,
+  page: Page,
+  intervals: [Interval],
+  index: Int,
+) -> Bool {
   width = slot.end - slot.start
   is_idle = true_width > page.idle_width or true_width > page.width
   (slot.fit == :compressed) == (width < true_width)
-    and if is_idle { width <= room + 2 } else { width >= true_width }
+    and if is_idle { calls_for(width - 2, intervals, index) } else { width >= true_width }
 }
 
 // The time, the latest event's mark, or the label of a track's value at that time, takes at least
@@ -491,9 +481,12 @@ spec fn asks_only_for_labels(
   pen: Pen,
   origin: Int,
 ) -> Bool {
-  intervals.size == moments.size and every i, interval in intervals {
-    every label in interval.labels {
-      needs_room(label.room, moments[i], lanes, events, pen, origin)
-    }
+  intervals.size == moments.size and every last, interval in intervals {
+    needs_room(interval.time_room, moments[last], lanes, events, pen, origin)
+      and every label in interval.ending {
+        every i in label.since..=last {
+          needs_room(label.room, moments[i], lanes, events, pen, origin)
+        }
+      }
   }
 }

@@ -16,7 +16,7 @@ proof fn slots_fill_panel(
   claim is_panel(slots, page.width)
 
   prove every n, slot in slots {
-    layout.is_fair_width(slot.end - slot.start, intervals[panel.first + n], scale, page)
+    layout.is_fair_width(slot.end - slot.start, intervals, panel.first + n, scale, page)
   }
 }
 

@@ -1,7 +1,8 @@
 // Draws the top of a panel: each moment's time, and a line that shows where the scale breaks.
+import ./content { Interval }
 import ./glyphs { Charset, Glyph }
 import ./history { Window }
-import ./layout { Interval, Panel }
+import ./layout { Panel }
 import ./scale { Fit, Scale }
 import ./strip { Cell, Strip }
 import ./text { Row }

@@ -19,7 +19,7 @@ expect time_room(Int.min_value(), origin: Int.max_value()) == 22
 
 test "a slot's fit follows from its width" {
   intervals = [(0, 4), (4, 8), (8, 12)].map(((start, end)) => {
-    Interval { span: Span { start: u64(start), end: u64(end) }, labels: [] }
+    Interval { span: Span { start: u64(start), end: u64(end) } }
   })
 
   panel = Panel { first: 1, edges: [0, 3, 8] }

@@ -1,5 +1,6 @@
 // Chooses a scale for a caller who didn't give one.
-import ./layout { Interval, Page, lay_out }
+import ./content { Content, Interval }
+import ./layout { Page, lay_out }
 import ./scale { Scale }
 
 // A break in the scale is worth avoiding if that takes fewer extra columns than this.
@@ -9,9 +10,9 @@ const break_cost = 12
 const round_widths = [1, 2, 3, 4, 5, 6, 8, 10, 12, 16, 20]
 
 // Tries round scales, and returns the one that best trades width against breaks.
-pub fn best_scale(intervals: [Interval], page: Page) -> Scale {
+pub fn best_scale(content: Content, page: Page) -> Scale {
   // A picture of a single moment looks the same at every scale.
-  candidates(intervals).min_by(scale => cost(intervals, scale, page))
+  candidates(content.intervals).min_by(scale => cost(content, scale, page))
     else Scale { columns: 1, time: 1 }
 }
 
@@ -45,13 +46,13 @@ fn power_of_ten_up_to(duration: u64) -> Int {
   power
 }
 
-fn cost(intervals: [Interval], scale: Scale, page: Page) -> i128 {
+fn cost(content: Content, scale: Scale, page: Page) -> i128 {
   var total: i128 = 0
-  for panel in lay_out(intervals, scale, page) {
+  for panel in lay_out(content, scale, page) {
     for n in 0..panel.edges.size - 1 {
       width = panel.edges[n + 1] - panel.edges[n]
       total += width
-      if intervals[panel.first + n].span.fit(scale, width) is :widened | :compressed {
+      if content.intervals[panel.first + n].span.fit(scale, width) is :widened | :compressed {
         total += break_cost
       }
     }

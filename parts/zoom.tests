@@ -1,16 +1,14 @@
-import ./layout { Label }
 import ./scale { Span }
 
-// Each moment has a label that takes four columns.
-fn intervals_at(times: [u64]) -> List<Interval> {
-  List.filled_by(times.size, i => {
-    label = Label { since: i, room: 4, ends: true }
-    Interval { span: Span { start: times[i], end: times.get(i + 1) }, labels: [label] }
-  })
+// Each moment has a time that takes four columns.
+fn content_at(times: [u64]) -> Content {
+  Content(List.filled_by(times.size, i => {
+    Interval { span: Span { start: times[i], end: times.get(i + 1) }, time_room: 4 }
+  }))
 }
 
 fn scale_for(times: [u64]) -> Scale {
-  best_scale(intervals_at(times), Page { width: 70, idle_width: 24 })
+  best_scale(content_at(times), Page { width: 70, idle_width: 24 })
 }
 
 test "evenly spaced moments get just the room that their labels need" {
@@ -25,8 +23,8 @@ test "the busy stretches set the scale, and not an idle one or a stray pulse" {
 
 test "a page without limits doesn't lead to an enormous picture" {
   endless = Page { width: Int.max_value(), idle_width: Int.max_value() }
-  intervals = intervals_at([0, 1, 2, each(u64(1_000_000), u64.max_value())])
-  panels = lay_out(intervals, best_scale(intervals, endless), endless)
+  content = content_at([0, 1, 2, each(u64(1_000_000), u64.max_value())])
+  panels = lay_out(content, best_scale(content, endless), endless)
   expect panels.size == 1 and panels[0].edges.all(edge => edge < 100)
 }
 
