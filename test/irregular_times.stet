@@ -1,0 +1,60 @@
+// Checks that choosing a scale for a million irregular times takes about as long as for even ones.
+import timelines { Options, Scale, Track }
+
+// Irregular times may take this many times as long.
+const tolerance = 3
+
+const last_two = Options { last_panels: 2 }
+
+// The changes go to eight tracks in turn, and `gap` gives the time that follows the nth.
+fn tracks_with(gap: fn(Int) -> Int) -> List<Track> {
+  var tracks = List.filled_by(8, n => Track("t{n}")), time = 0
+  for n in 0..1_000_000 {
+    tracks[n % 8].record(time, :state(if n / 8 % 2 == 0 { "idle" } else { "busy" }))
+    time += gap(n)
+  }
+
+  tracks
+}
+
+fn time_to_draw(tracks: [Track]) -> Duration {
+  start = Clock.monotonic()
+  if timelines.draw(tracks, last_two).is_empty() { panic("nothing was drawn") }
+  Clock.monotonic() - start
+}
+
+// The machine may be busy for a moment, so a shape is only called slow after three tries.
+fn is_prompt(shape: Str, tracks: [Track], even: Duration) -> Bool {
+  for _ in 0..3 {
+    time = time_to_draw(tracks)
+    Console.print("{shape}: {time}, against {even}")
+    if time <= even * tolerance { return true }
+  }
+
+  false
+}
+
+// The picture is the same each time, and with the scale that its legend names, whatever is kept.
+fn has_one_scale(tracks: [Track]) -> Bool {
+  picture = timelines.draw(tracks, last_two)
+  scale = scale_of(picture)
+  picture == timelines.draw(tracks, last_two)
+    and picture == timelines.draw(tracks, Options { ..last_two, scale })
+    and scale == scale_of(timelines.draw(tracks, Options { last_panels: 500 }))
+}
+
+// Reads "3 columns = 10" from the legend.
+fn scale_of(picture: Str) -> Scale {
+  legend = picture.split_text("\n\n").last() else panic("no legend")
+  words = legend.cut(',').0.words().list()
+  Scale {
+    columns: words[0].to_int() else panic("no columns"),
+    time: words[3].to_int() else panic("no time"),
+  }
+}
+
+fn main() -> u8 {
+  even = time_to_draw(tracks_with(_ => 10))
+  cycling = tracks_with(n => 10.pow(n % 11))
+  if is_prompt("1 ns to 10 s in turn", cycling, even) and has_one_scale(cycling) { 0 } else { 1 }
+}
