@@ -1,3 +1,4 @@
+import random
 import ./scale { Span }
 
 // Each moment has a time that takes four columns.
@@ -29,3 +30,89 @@ test "a page without limits doesn't lead to an enormous picture" {
 }
 
 expect scale_for([0]) == Scale { columns: 1, time: 1 }
+
+// The model: what a scale costs for the whole picture, in columns and breaks.
+fn whole_cost(content: Content, scale: Scale, page: Page) -> i128 {
+  var total: i128 = 0
+  for panel in lay_out(content, scale, page) {
+    total += panel.edges[panel.edges.size - 1]
+    for n in 1..panel.edges.size {
+      true_width = content.intervals[panel.first + n - 1].span.true_width(scale) else continue
+      if true_width != panel.edges[n] - panel.edges[n - 1] { total += 12 }
+    }
+  }
+
+  total
+}
+
+// The cost of the scale that's chosen, and the least of any round scale up to 1 column to 1000.
+fn chosen_and_least(content: Content, page: Page) -> (i128, i128) {
+  scales = [1, 10, 100, 1000].flat_map(time => round_widths.map(columns => Scale { columns, time }))
+  least = scales.map(scale => whole_cost(content, scale, page)).min() else panic("no scales")
+  (whole_cost(content, best_scale(content, page), page), least)
+}
+
+// This many moments, where `gap` gives the time that follows the nth.
+fn content_with(count: Size, gap: fn(Int) -> Int) -> Content {
+  var times: List<u64> = [0]
+  for n in 0..count - 1 { times.push(times[n] + u64(gap(n))) }
+  content_at(times)
+}
+
+const usual = Page { width: 70, idle_width: 24 }
+
+type Share = Int where 1 <= it <= 4
+
+// A stretch of a picture, whose gaps repeat after `period` moments.
+data Phase { share: Share, period: u8 }
+
+// Every size of gap is there, and otherwise each phase has gaps of a size of its own.
+fn content_in(phases: [Phase], count: Size, seed: u64) -> Content {
+  var rng = random.new(seed), gaps: List<Int> = [1, 10, 100, 1000]
+  for phase in phases {
+    size = 10.pow(rng.below(4))
+    cycle = List.filled_by(Int(phase.period) + 1, _ => size * (1 + rng.below(9)))
+    length = count * phase.share / phases.sum(other => other.share)
+    gaps.append(List.filled_by(length, n => cycle[n % cycle.size]))
+  }
+
+  content_with(count, n => gaps[n])
+}
+
+test "up to 10,000 moments, no round scale is better than the one that's chosen" (
+  phases: [Phase; 3],
+  seed: u64,
+  count: u8,
+) {
+  (chosen, least) = chosen_and_least(content_in(phases, 5 + Int(count), seed), usual)
+  expect chosen == least
+}
+
+test "nor is any at just 10,000" {
+  phases = [Phase { share: 1, period: 200 }, Phase { share: 1, period: 250 }]
+  (chosen, least) = chosen_and_least(content_in(phases, 10_000, each(1, 2, 3)), usual)
+  expect chosen == least
+}
+
+test "beyond that, none is better by a twentieth, wherever the picture's busy stretches are" (
+  phases: [Phase; 3],
+  seed: u64,
+) {
+  set_time_limit(120s)
+  (chosen, least) = chosen_and_least(content_in(phases, 12_000, seed), usual)
+  expect chosen * 20 <= least * 21
+}
+
+test "a long picture's scale suits most of it, and not a part that comes at regular times" {
+  period = each(100, 400, 500, 1000, 50_000)
+  offset = each(0, period / 2, period * 3 / 4)
+  content = content_with(50_000, n => if 0 <= n % period - offset < period / 4 { 1 } else { 3 })
+  expect best_scale(content, usual) == best_scale(content_with(8, n => [1, 3, 3, 3][n % 4]), usual)
+}
+
+test "one huge gap among many small ones doesn't lead to an enormous picture either" {
+  endless = Page { width: Int.max_value(), idle_width: Int.max_value() }
+  place = each(0, 31_415, 49_998)
+  content = content_with(50_000, n => if n == place { 1_000_000_000_000 } else { 1 })
+  expect whole_cost(content, best_scale(content, endless), endless) < 20 * 50_000
+}

@@ -1,4 +1,5 @@
 // Checks that choosing a scale for a million irregular times takes about as long as for even ones.
+import random
 import timelines { Options, Scale, Track }
 
 // Irregular times may take this many times as long.
@@ -56,5 +57,14 @@ fn scale_of(picture: Str) -> Scale {
 fn main() -> u8 {
   even = time_to_draw(tracks_with(_ => 10))
   cycling = tracks_with(n => 10.pow(n % 11))
-  if is_prompt("1 ns to 10 s in turn", cycling, even) and has_one_scale(cycling) { 0 } else { 1 }
+  var rng = random.new(1)
+  results = [
+    is_prompt("1 ns to 10 s in turn", cycling, even),
+    is_prompt("at random", tracks_with(_ => 1 + rng.below(10.pow(rng.below(14)))), even),
+    is_prompt("slowing down", tracks_with(n => 1 + n * n), even),
+    is_prompt("one of every size", tracks_with(n => if n <= 18 { 10.pow(n) } else { 10 }), even),
+    has_one_scale(cycling),
+  ]
+
+  if results.has(false) { 1 } else { 0 }
 }
