@@ -63,7 +63,8 @@ None.
 - Where no change is left out, there's no "Not shown" paragraph. A count is plain digits, with no
   commas, as a time is.
 - A first known value counts as a change, and so does each of several at one time. A repeat doesn't.
-- All windows share one scale. If none is given, it's chosen for what's drawn.
+- All windows share one scale. If none is given, it's chosen for what's drawn. Only the
+  windows' moments count toward the 10,000 beyond which it's chosen from a sample.
 
 ### Last panels
 - The panels, the margin and the scale are worked out for the whole picture, with any focus, before

@@ -154,10 +154,22 @@ them. **Fonts and browsers can still misalign emoji,** so leave them out where t
 An idle interval is compressed to the room that its time and labels need, plus up to two columns for
 the mark, and never to fewer than four. If it's no wider than that anyway, it isn't compressed.
 
-A million changes on eight tracks take about four seconds, and make a few hundred MB of text. A
-small window on them takes a few hundredths of a second. `last_panels` saves the time that it takes
-to write the other panels, but they're still laid out. A shortened label's note is repeated under
-every panel that the label is in.
+With no `scale`, a picture of up to 10,000 moments gets the round scale that best trades width
+against breaks. A longer one's is chosen from a sample that's spread over the whole of it, and has
+every size of gap. It's the same each time, and doesn't depend on `last_panels`.
+
+These were measured on a million changes between two states, in a native build with no `scale`.
+The memory is the whole program's, with its records, and the irregular gaps run from 1 ns to 10 s.
+
+| Tracks | Times | The whole picture | With `last_panels: 2` |
+|-|-|-|-|
+| 8 | Even | 2.5 s and 390 MB, for 210 MB of text | 0.4 s and 280 MB |
+| 8 | Irregular | 3 s and 600 MB, for 420 MB of text | 0.5 s and 290 MB |
+| 100 | Even | 30 s and 2.6 GB, for 2.4 GB of text | 0.5 s and 320 MB |
+
+A small window on a million changes takes a few hundredths of a second. `last_panels` saves the time
+that it takes to write the other panels, but they're still laid out. A shortened label's note is
+repeated under every panel that the label is in.
 
 ## What's proved
 These hold for any tracks and options, with the records in any order, whenever `draw` returns. It
@@ -226,6 +238,8 @@ for, but asking for enough is only tested.
 - That right-to-left text doesn't change the order in which a viewer shows the rest of its line.
 - Which characters the edges, strokes and marks are drawn with, in Unicode and in ASCII.
 - The choice of a scale, and that an interval is widened no more than its labels need.
+- That the last panels of 100 tracks take at most three times the time and the memory of eight, and
+  irregular times at most three times as long as even ones.
 - That bursts, unsorted records, long texts and many events take about as long as a plain trace
   does, that a small window takes far less, and that the last panels take no longer than them all.
 

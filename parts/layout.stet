@@ -40,7 +40,7 @@ pub fn lay_out(content: Content, scale: Scale, page: Page) -> List<Panel> {
   while next < content.intervals.size {
     decreases content.intervals.size - next
 
-    panel = fill_panel(content, next, scale, page)
+    panel = fill_panel(content, next, content.intervals.size, scale, page)
     next += panel.edges.size - 1
     panels.push(panel)
   }
@@ -48,13 +48,14 @@ pub fn lay_out(content: Content, scale: Scale, page: Page) -> List<Panel> {
   panels
 }
 
-// Takes as many intervals as fit, starting from `first`. One that's open-ended is the last.
-fn fill_panel(content: Content, first: Size, scale: Scale, page: Page) -> Panel {
-  proved require first < content.intervals.size and labels_can_fit(content.intervals, page)
+// Takes as many of the intervals from `first` up to `end` as fit. One that's open-ended is the
+// last.
+pub fn fill_panel(content: Content, first: Size, end: Size, scale: Scale, page: Page) -> Panel {
+  proved require first < end <= content.intervals.size and labels_can_fit(content.intervals, page)
 
   spec intervals = content.intervals
 
-  claim result.first == first and first + result.edges.size - 1 <= intervals.size
+  claim result.first == first and first + result.edges.size - 1 <= end
   claim is_in_order(result, page)
   claim has_room(result, intervals)
   claim compresses_idle_time(result, intervals, scale, page)
@@ -62,7 +63,7 @@ fn fill_panel(content: Content, first: Size, scale: Scale, page: Page) -> Panel 
 
   // `overhang` is how far the labels so far run past the last edge.
   var edges: List<Int> = [0], right_edge = 0, overhang: Int = content.repeated_rooms[first]
-  for index in first..content.intervals.size {
+  for index in first..end {
     invariant every edge in edges { edge <= edges[index - first] }
     invariant replaced_labels_fit(intervals, first, edges)
     invariant index == first or every label: Label {
@@ -123,7 +124,7 @@ fn interval_width(true_width: i128?, needed: Int, page: Page) -> Int {
   Int(max(needed, min(wanted, min(limit, page.width))))
 }
 
-fn labels_can_fit(intervals: [Interval], page: Page) -> Bool {
+pub fn labels_can_fit(intervals: [Interval], page: Page) -> Bool {
   intervals.all(interval => {
     interval.time_room <= page.width and interval.ending.all(label => label.room <= page.width)
   })

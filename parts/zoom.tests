@@ -1,5 +1,6 @@
 import random
-import ./scale { Span }
+import ./content { Interval }
+import ./layout { lay_out }
 
 // Each moment has a time that takes four columns.
 fn content_at(times: [u64]) -> Content {
