@@ -117,16 +117,20 @@ out, the picture continues in another panel, which begins with every track's cur
 | `░░░` | `???` | The value is unknown |
 | `║` | `!` | The track changed more than once at this time. A note under the panel lists the values |
 | `…` | `...` | The label is wider than a panel. A note gives it in full |
+| `\` ending a line | The same | A word was too long for a line, and goes on in the next with no space. Any other wrapped line ends at a space |
 | `^1`, `^2-4` | The same | An event, or several at one time. A note gives each one's caption |
 
 A note reads its values from the left. Where the next two come as a pair ten or more times in a row,
 it gives the pair once, with the number of whole pairs, as in `unknown → (on → off) 2500 times`. No
-value is ever left out, so any other burst, such as one that goes round three values, is still listed
-in full, however long it is.
+value is ever left out, so any other burst, such as one that goes round three values, is still
+listed in full, however long it is.
 
 Labels aren't quoted, so some can be misread. In a note, a state called "on", "off" or "unknown"
 reads like that value, and a label with an arrow in it like two values. In ASCII, `x | y` reads like
-a change. A backslash and an n read like an escaped newline, in a caption too.
+a change. A backslash and an n read like an escaped newline, in a caption too, and a word's own
+backslash reads like a cut if it ends a line. Spaces still can't be counted at the end of a text, or
+where several meet a line's end. One can also go missing before a word that fills its line, if
+there's nothing else before it on that line that takes room.
 
 Widths are those of a terminal, where 接 takes two columns. A name, label, caption or unit that has
 right-to-left text gets an invisible U+200E on each side, even with `:ascii`, so that a browser

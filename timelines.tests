@@ -78,7 +78,7 @@ test "a name that's wider than the page is wrapped" {
 test "a name that's one enormous letter is wrapped to the page" {
   name = "\u{261d}\u{fe0f}" + "\u{903}".repeat(50)
   lines = draw([Track(name, [(0, :state("a"))])], Options { width: 40 }).lines().map(l => copy l)
-  expect lines[2..4].map(line => unicode.display_width(line)) == [40, 11]
+  expect lines[2..4].map(line => unicode.display_width(line)) == [40, 12]
 }
 
 test "values that lasted no time are listed under their panel" {

@@ -8,7 +8,7 @@ import ./options { Options }
 import ./plan { Lane, Plan }
 import ./ruler { Slot, is_marked }
 import ./strip { Strip }
-import ./text { fenced, printable, wrap }
+import ./text { printable, wrap }
 import ./trace { Tier, draws_shade }
 import ./track { Change, Track }
 
@@ -153,7 +153,7 @@ fn Chart.add_row(self, edit picture: Text, name: Str, level: Str, drawing: Str) 
 fn Chart.add_wrapped(self, edit picture: Text, words: Str) {
   claim (old picture).bytes.is_prefix_of(picture.bytes)
 
-  for line in wrap(words, @options.width) { add_line(edit picture, fenced(line.trim_end())) }
+  for line in wrap(words, @options.width) { add_line(edit picture, line) }
 }
 
 fn begin_paragraph(edit picture: Text) {

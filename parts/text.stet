@@ -35,7 +35,7 @@ const left_to_right_mark = "\u{200e}"
 
 // A browser reverses right-to-left text along with the marks and numbers that follow it, or with
 // the whole line if it comes first. An invisible mark on each side keeps that to the text itself.
-pub fn fenced(take text: Text) -> Text {
+fn fenced(take text: Text) -> Text {
   if not text.chars.any(is_right_to_left) { return text }
   inside = text.trim_prefix(left_to_right_mark).trim_suffix(left_to_right_mark)
   "{left_to_right_mark}{inside}{left_to_right_mark}"
@@ -47,31 +47,43 @@ fn is_right_to_left(c: Char) -> Bool {
     | 0x1e800..=0x1efff
 }
 
-// Splits text into lines of at most `width` columns, at a space where there is one.
+// Splits text into lines of at most `width` columns, at a space where there is one. A line that
+// ends inside a word ends with a backslash, so that no reader takes its end for a space.
 pub fn wrap(text: Str, width: Int) -> List<Text> {
-  require width >= 2
+  require width >= 3  // That's a wide character and a backslash.
 
   var lines = List<Text>(), line = Row {}
   for index, word in text.split(' ').list() {
-    if index > 0 and line.columns + 1 + display_width(word) <= width {
+    columns = display_width(word)
+    if index > 0 and line.columns + 1 + columns <= width {
       line.write(" ")
     } else if line.columns > 0 {
-      lines.push(replace(edit line, Row {}).text)
+      lines.push(line.finish())
     }
 
-    for piece in pieces(word, width) {
-      if line.columns + display_width(piece) > width { lines.push(replace(edit line, Row {}).text) }
-      line.write(piece)
+    if columns <= width {
+      line.write(word)
+      continue
+    }
+
+    // The word's last line needs no backslash, so it can take the whole width.
+    parts = pieces(word, width - 1)
+    widths = parts.map(part => display_width(part))
+    var rest = widths.sum()
+    for n, part in parts {
+      room = width - line.columns
+      if rest > room and widths[n] >= room { lines.push(line.finish() + "\\") }
+      line.write(part)
+      rest -= widths[n]
     }
   }
 
-  lines + [line.text]
+  lines + [line.finish()]
 }
 
-// Keeps a word whole if it fits, and otherwise each letter with its accents, if that fits.
-fn pieces(word: Str, width: Int) -> List<Text> {
-  if display_width(word) <= width { return [word] }
-  var found = List<Text>()
+// Splits a word into its letters. Each keeps its accents, if it fits in `width` with them.
+fn pieces(word: Str, width: Int) -> List<Str> {
+  var found = List<Str>()
   for letter in unicode.graphemes(word) {
     if display_width(letter) <= width {
       found.push(letter)
@@ -85,14 +97,15 @@ fn pieces(word: Str, width: Int) -> List<Text> {
 
 // Splits a letter before each character that takes room. One that takes none stays with the one
 // before it, as an accent does.
-fn spacing_parts(letter: Str) -> List<Text> {
-  var parts = List<Text>()
-  for c in letter.chars {
-    if parts.is_empty() or unicode.char_width(c) > 0 { parts.push("") }
-    parts[parts.size - 1].push_char(c)
+fn spacing_parts(letter: Str) -> List<Str> {
+  var parts = List<Str>(), start = 0
+  for (at, c) in unicode.char_indices(letter) {
+    if at == 0 or unicode.char_width(c) == 0 { continue }
+    parts.push(letter[start..at])
+    start = at
   }
 
-  parts
+  parts + [letter[start..]]
 }
 
 // A line that's written from left to right.
@@ -103,6 +116,12 @@ pub fn Row.new() -> Row { Row {} }
 pub fn Row.write(edit self, text: Str) {
   @text.add(text)
   @columns += display_width(text)
+}
+
+// Returns the line, ready to be printed, and begins another.
+fn Row.finish(edit self) -> Text {
+  @columns = 0
+  fenced(replace(edit @text, "").trim_end())
 }
 
 // Repeats a glyph that's one column wide until `column` is reached, unless it already has been.

@@ -35,20 +35,35 @@ test "the letters of right-to-left scripts get the mark, and those of others don
 }
 
 expect wrap("one two three", 7) == ["one two", "three"]
-expect wrap("a abcdefgh b", 5) == ["a", "abcde", "fgh b"]
-expect wrap("日本語", 5) == ["日本", "語"]
-expect wrap("e\u{301}e\u{301}e\u{301}", 2) == ["e\u{301}e\u{301}", "e\u{301}"]
+expect wrap("a abcdefg b", 5) == ["a", `abcd\`, "efg b"]
+expect wrap("日本語", 5) == [`日本\`, "語"]
+expect wrap("e\u{301}".repeat(4), 3) == ["e\u{301}e\u{301}\\", "e\u{301}e\u{301}"]
 
 // These consonants all join into one letter, which is wider than the line.
-expect wrap("\u{1100}".repeat(3), 4) == ["\u{1100}\u{1100}", "\u{1100}"]
+expect wrap("\u{1100}".repeat(3), 4) == ["\u{1100}\\", "\u{1100}\u{1100}"]
 
-type Narrow = Int where 2 <= it <= 12
+// The backslash isn't part of the text, so it comes after the mark.
+expect wrap("\u{5d0}".repeat(4), 3)
+  == ["\u{200e}\u{5d0}\u{5d0}\u{200e}\\", "\u{200e}\u{5d0}\u{5d0}\u{200e}"]
 
+type Narrow = Int where 3 <= it <= 12
+
+// A backslash that ends a line may be the text's own, so both readings are followed.
 fn check_wrap(text: Str, width: Int) {
-  lines = wrap(text, width)
-  expect lines.all(line => display_width(line) <= width)
-  expect lines.join("").replace(" ", "") == text.replace(" ", "")
+  whole = squeezed(text)
+  var ends = Set.of([0])
+  for line in wrap(text, width) {
+    expect display_width(line) <= width
+    readings = [squeezed(line), squeezed(line.trim_suffix("\\"))]
+    ends = Set.of(ends.keys().flat_map(end => {
+      readings.filter(read => whole[end..].starts_with(read)).map(read => end + read.size)
+    }))
+  }
+
+  expect ends.has(whole.size)
 }
+
+fn squeezed(text: Str) -> Text { text.replace(" ", "").replace(left_to_right_mark, "") }
 
 test "wrapped text fits, and loses only spaces" (text: Text, width: Narrow) {
   check_wrap(printable(text), width)
@@ -78,12 +93,12 @@ test "so does every short run of characters that join" {
   }
 
   for text in texts {
-    for width in 2..=4 { check_wrap(text, width) }
+    for width in 3..=5 { check_wrap(text, width) }
   }
 }
 
 test "and so do long runs of them" (runs: List<(u8, Narrow)>, width: Narrow) {
-  parts = runs.map(((pick, count)) => joiners[Int(pick) % joiners.size].repeat(count - 1))
+  parts = runs.map(((pick, count)) => joiners[Int(pick) % joiners.size].repeat(count - 2))
   check_wrap(parts.join(""), width)
 }
 

@@ -58,8 +58,8 @@ test "events at one time share a mark, and a caption is escaped and wrapped but 
     ^1 at 3: a
     ^2 at 4: b
     ^3 at 4:
-    c\\n{"d".repeat(37)}
-    {"d".repeat(23)}
+    c\\n{"d".repeat(36)}\\
+    {"d".repeat(24)}
 
     1 column = 1, ... widened, ? unknown
 
