@@ -52,6 +52,7 @@ pub proof fn no_change_goes_missing(tracks: [Track], options: Options, t: Size, 
       rows_are_in_picture(picture.bytes, plan, p)
     }
 
+    // A trace has an edge wherever its track changed. Saying so apart keeps this proof steady.
     if has_slot(plan.kept, time) { lane_has_edge(picture, plan, plan.lanes[t], time) }
   }
 }

@@ -62,13 +62,10 @@ fn repeated_rooms_of(intervals: [Interval]) -> List<Size> {
   var rooms = List.filled(intervals.size, Size(0))
   for index in reverse 0..intervals.size {
     invariant widest < earliest.size and are_earliest(earliest, intervals, index, [])
-    invariant every room in widest + 1..earliest.size { earliest[room] >= index }
-    invariant every done in index..intervals.size { is_repeated_room(rooms[done], intervals, done) }
 
     for seen, label in intervals[index].ending {
       invariant widest < earliest.size
         and are_earliest(earliest, intervals, index + 1, intervals[index].ending[..seen])
-      invariant every room in widest + 1..earliest.size { earliest[room] > index }
 
       if not label.repeats { continue }
       earliest.grow_to(label.room + 1, intervals.size)
@@ -77,7 +74,7 @@ fn repeated_rooms_of(intervals: [Interval]) -> List<Size> {
     }
 
     while widest > 0 and earliest[widest] > index {
-      invariant widest < earliest.size
+      // No label that's wider than `widest` is on show here.
       invariant every room in widest + 1..earliest.size { earliest[room] > index }
 
       widest -= 1

@@ -27,6 +27,8 @@ pub fn kept_panels(
   var kept = List<List<Slot>>(), next = 0
   for index, slots in panels {
     invariant 0 <= next <= index and kept.last() == panels[..next].last()
+
+    // Panels are only ever added from beyond those that are kept, so they stay in order.
     invariant is_in_time_order(kept) and every seen in kept { panels[..next].has(seen) }
     invariant next == 0 or is_needed(panels, next - 1, last_panels, events.in_order)
     invariant every p, seen in panels {
