@@ -9,8 +9,9 @@ const most_taken_whole = 10_000
 const run_count = 100
 const run_size = 80
 
-// Weights are multiplied by this, so that rounding them hardly matters.
-const weight_unit = 1000
+// Weights are multiplied by this, so that rounding hardly matters, even to an interval that's in
+// every run.
+const weight_unit = 1_000_000
 
 // The intervals from the one at index `first`, with a weight for each. That's in proportion to how
 // many of the picture's intervals it stands for.
