@@ -1,8 +1,8 @@
 # Notes
 
 ## Open questions about the spec
-- **Should a word's own backslash be told from a cut?** If a word such as `C:\logs\` happens to end a
-  wrapped line, it reads as if the next line continued it. It's left as it is, since every picture
+- **Should a word's own backslash be told from a cut?** If a word such as `C:\logs\` happens to end
+  a wrapped line, it reads as if the next line continued it. It's left as it is, since every picture
   with no cut word has to stay the same. The other way is to write a backslash as two.
 
 ## Rules that must always hold
@@ -44,8 +44,9 @@
 - A U+200D is inside an emoji if it joins two pictographs by Unicode's rule for graphemes, once
   U+FE0F is left out. So one that only begins or ends an emoji stays.
 - A unit with nothing but U+FE0F counts as no unit.
-- A word that's too long for a line begins on a line of its own. It's cut between letters, as late as
-  the backslash allows, even inside an escape such as `\u{1b}`. The backslash comes after any U+200E.
+- A word that's too long for a line begins on a line of its own. It's cut between letters, as late
+  as the backslash allows, even inside an escape such as `\u{1b}`. The backslash comes after any
+  U+200E.
 - The one legend comes last, and has only the entries for what's drawn.
 - Every line ends with a newline and has no trailing spaces. With no records and no events, the text
   is empty.

@@ -201,9 +201,9 @@ drawn. The claims are in proved.stet and the modules in parts/.
   numbers of the events at that time. Which caption goes with which number is only tested.
 - **Even the briefest pulse is visible.** If on, off or unknown lasts any time at all in a kept
   panel, it has a column that no edge, label or `≈` covers. A state's label follows its edge.
-- **Counting pairs loses no value.** A burst's single values and counted pairs, spelled out, are just
-  the values that they were made from, in order. Finding those values, which pairs get a count, and
-  writing the note are only tested.
+- **Counting pairs loses no value.** A burst's single values and counted pairs, spelled out, are
+  just the values that they were made from, in order. Finding those values, which pairs get a count,
+  and writing the note are only tested.
 - **Every panel begins with each track's current value,** which is that of its latest record by
   then. No column of a trace shows a wrong value, and `≈` is only drawn where time is compressed.
 - **Focus never alters a value.** With a focus or without, a track shows its current value at each
