@@ -62,6 +62,19 @@ test "a long name gets a line to itself, and times can be counted from an origin
     """
 }
 
+test "a unit that would take over a third of the width gets a line to itself" {
+  tracks = [Track("job", [(0, :state("a")), (10, :state("b"))])]
+  expect draw(tracks, Options { width: 40, scale: one_to_one, unit: "simulation steps" }) == """
+    simulation steps
+         0         10
+         ┬─────────┬
+    job  ═ a ══════╪ b
+
+    1 column = 1 simulation steps
+
+    """
+}
+
 test "a name that's wider than the page is wrapped" {
   tracks = [Track("the number of connections that are waiting for a worker", [(0, :state("3"))])]
   expect draw(tracks, Options { width: 40 }) == """
@@ -159,6 +172,32 @@ test "a scale is chosen, and a legend that's too wide gets a line for each entry
     ... widened
     ~ compressed
     ? unknown
+
+    """
+}
+
+// A sample has more than its share of a rare kind of gap. If its weights were ignored, the one long
+// gap here would count for too much, and lead to another scale.
+test "one long gap among 20,000 moments counts for no more than its share in choosing a scale" {
+  var flag = Track("f")
+  for n in 0..20_000 {
+    flag.record(if n <= 10_000 { n } else { n + 9999 }, if n % 2 == 0 { :off } else { :on })
+  }
+
+  picture = draw([flag], Options { width: 1_000_000_000, idle_width: 1_000_000_000 })
+  expect picture.count("┬") == 20_000
+  expect not picture.contains("·") and not picture.contains("≈")
+  expect picture.lines().last() == "6 columns = 1"
+}
+
+test "the legend has a comma in a count of columns, and none in a time" {
+  tracks = [Track("f", [(0, :state("a")), (10, :state("b"))])]
+  expect draw(tracks, Options { scale: Scale { columns: 1000, time: 1001 } }) == """
+    time  0        10
+          ┬────────┬
+    f     ═ a ═════╪ b
+
+    1,000 columns = 1001
 
     """
 }

@@ -1,5 +1,5 @@
 // A note lists the values that lasted no time, and gives a pair that keeps coming back just once.
-import timelines { Options, Track, Value, draw }
+import timelines { Event, Focus, Options, Track, Value, draw }
 
 // Records on, off, on and so on.
 fn flap(edit track: Track, time: Int, count: Int) {
@@ -51,6 +51,32 @@ test "states that only look alike aren't counted as the same pair" {
 
   expect notes_of(draw([track], Options { width: 200 }))
     == ["* f at 5: {"off → on → ".repeat(10)}off"]
+}
+
+test "states that differ only by U+FE0F make a pair, whose two values read alike" {
+  var track = Track("f", [(0, :state("\u{26a0}"))])
+  for n in 0..19 {
+    track.record(5, :state(if n % 2 == 0 { "\u{26a0}\u{fe0f}" } else { "\u{26a0}" }))
+  }
+
+  expect notes_of(draw([track])) == ["* f at 5: (\u{26a0} → \u{26a0}) 10 times"]
+}
+
+test "a burst that's out of focus has each of its changes counted, and no note" {
+  var flag = Track("f", [(0, :off)])
+  flap(edit flag, 5, 5000)
+  options = Options { events: [Event(9, "failed")], focus: Focus { before: 0, after: 0 } }
+  expect draw([flag], options) == """
+    Not shown: f 5001 changes from 0 to 5
+
+    time     9
+             ┬
+    f
+         off ───
+             ^1
+    ^1 at 9: failed
+
+    """
 }
 
 const values: List<(Value, Text)> = [

@@ -56,6 +56,18 @@ test "two states that differ only by U+FE0F have an edge between them" {
   expect draw(tracks, Options { scale: one_to_one }).lines()[2] == "db    ═ ⚠ ══╪ ⚠"
 }
 
+test "a label can be shortened inside an escape, and its note gives it whole" {
+  xs = "x".repeat(25)
+  expect draw([Track("job", [(0, :state("{xs}\u{1f44d}\u{1f3fd}"))])], Options { width: 40 }) == """
+    time  0
+          ┬
+    job   ═ {xs}👍\\u\{…
+    * job at 0:
+    {xs}👍\\u\{1f3fd}
+
+    """
+}
+
 // What emoji are made of, and other characters that join with their neighbors.
 const parts: List<Text> = [
   "\u{200d}",

@@ -21,6 +21,13 @@ test "the end of a word needs no room for a backslash" {
   expect note_on("x".repeat(79)) == ["^1 at 0:", "{"x".repeat(39)}\\", "x".repeat(40)]
 }
 
+test "a word's own backslash isn't doubled, even where it ends a line" {
+  expect note_on(`no file was found in C:\logs\ today`)
+    == [`^1 at 0: no file was found in C:\logs\`, "today"]
+  expect note_on(`no file was found in C:\logs\today`)
+    == ["^1 at 0: no file was found in", `C:\logs\today`]
+}
+
 const letters: List<Text> = ["x", "接", "e\u{301}", "\u{1f1eb}\u{1f1f7}", "\u{5d0}"]
 
 type Pick = Int where 0 <= it <= 4
