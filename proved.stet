@@ -5,8 +5,9 @@ import ./parts/focus { are_drawn, reaches }
 import ./parts/history {
   Window, count_between, count_real_changes, is_between, is_in_window, is_real_change, value_at,
 }
+import ./parts/lane { Lane }
 import ./parts/plan {
-  Lane, Plan, has_one_place, has_slot, is_left_out, no_change_is_skipped, spanned_change_has_slot,
+  Plan, has_one_place, has_slot, is_left_out, no_change_is_skipped, spanned_change_has_slot,
   time_after,
 }
 import ./parts/ruler { Slot, is_marked }
@@ -89,11 +90,9 @@ pub proof fn only_focus_is_drawn(tracks: [Track], options: Options, t: Size, ind
 
   if Plan.of(tracks, options) is some(plan) {
     prove plan.lanes[t].history.changes.has(tracks[t].changes[index])
-    histories = plan.lanes.map(lane => lane.history)
-    prove histories[t] == plan.lanes[t].history
     prove every event: Event { plan.events.in_order.has(event) == options.events.has(event) }
     prove every extent: Window {
-      if are_drawn(plan.windows, extent, options.focus, plan.events.in_order, histories)
+      if are_drawn(plan.windows, extent, options.focus, plan.events.in_order, plan.lanes)
           and is_in_window(plan.windows, time)
           and options.focus is some(focus)
           and options.events.size > 0 {

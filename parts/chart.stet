@@ -3,9 +3,10 @@ part chart_lemmas
 
 import unicode { display_width }
 import ./events { points_at }
+import ./lane { Lane }
 import ./legend { Legend }
 import ./options { Options }
-import ./plan { Lane, Plan }
+import ./plan { Plan }
 import ./ruler { Slot, is_marked }
 import ./strip { Strip }
 import ./text { printable, wrap }

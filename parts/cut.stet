@@ -1,6 +1,7 @@
 // Chooses which of the panels that were laid out are written.
 import ./events { Event, Events }
-import ./plan { Lane, has_slot, is_in_time_order }
+import ./lane { Lane }
+import ./plan { has_slot, is_in_time_order }
 import ./ruler { Slot, extent }
 import ./scale { Positive }
 

@@ -1,6 +1,7 @@
 // Works out which stretches of time are drawn.
 import ./events { Event, Events }
-import ./history { History, Window, is_in_window }
+import ./history { Window, is_in_window }
+import ./lane { Lane }
 
 pub type Reach = Int where it >= 0
 
@@ -16,16 +17,11 @@ fn Focus.around(self, time: Int, extent: Window) -> Window {
 }
 
 // Returns the stretches to draw, in order. The `extent` is that of the unfocused picture.
-pub fn windows(
-  extent: Window,
-  focus: Focus?,
-  events: Events,
-  histories: [History],
-) -> List<Window> {
+pub fn windows(extent: Window, focus: Focus?, events: Events, lanes: [Lane]) -> List<Window> {
   proved require every event in events.in_order { extent.has(event.at) }
   claim result.size > 0 and are_in_order(result)
   claim every event in events.in_order { is_in_window(result, event.at) }
-  claim are_drawn(result, extent, focus, events.in_order, histories)
+  claim are_drawn(result, extent, focus, events.in_order, lanes)
 
   asked = focus else return [extent]
   if events.in_order.is_empty() { return [extent] }
@@ -33,10 +29,10 @@ pub fn windows(
   var found = List<Window>()
   for done, event in events.in_order {
     invariant are_in_order(found)
-      and are_windows_of(asked, found, events.in_order[..done], extent, histories)
+      and are_windows_of(asked, found, events.in_order[..done], extent, lanes)
 
     next = asked.around(event.at, extent)
-    if found.last() is some(last) and not are_apart(last, next, histories) {
+    if found.last() is some(last) and not are_apart(last, next, lanes) {
       found[found.size - 1].end = next.end
     } else {
       found.push(next)
@@ -47,9 +43,9 @@ pub fn windows(
 }
 
 // Two windows are only drawn apart if that leaves out a change.
-fn are_apart(earlier: Window, later: Window, histories: [History]) -> Bool {
+fn are_apart(earlier: Window, later: Window, lanes: [Lane]) -> Bool {
   earlier.end < later.start
-    and histories.any(history => not history.changes_between(earlier.end, later.start).is_empty())
+    and lanes.any(lane => not lane.history.changes_between(earlier.end, later.start).is_empty())
 }
 
 pub fn is_last_in_window(windows: [Window], time: Int) -> Bool {
@@ -87,12 +83,12 @@ pub spec fn are_drawn(
   extent: Window,
   focus: Focus?,
   events: [Event],
-  histories: [History],
+  lanes: [Lane],
 ) -> Bool {
   opaque
 
   if focus is some(asked) and events.size > 0 {
-    are_windows_of(asked, windows, events, extent, histories)
+    are_windows_of(asked, windows, events, extent, lanes)
   } else {
     windows == [extent]
   }
@@ -103,7 +99,7 @@ spec fn are_windows_of(
   windows: [Window],
   events: [Event],
   extent: Window,
-  histories: [History],
+  lanes: [Lane],
 ) -> Bool {
   // Each event's own window is inside one of them.
   covers_events = every event in events {
@@ -119,8 +115,8 @@ spec fn are_windows_of(
   }
 
   // Two are joined just if no change lies between them.
-  joins_only_idle_time = every history in histories {
-    every change in history.changes {
+  joins_only_idle_time = every lane in lanes {
+    every change in lane.history.changes {
       if is_in_window(windows, change.at) {
         any event in events { reaches(focus, event, change.at) }
       }
@@ -128,8 +124,8 @@ spec fn are_windows_of(
   }
 
   joins_all_idle_time = every n in 1..windows.size {
-    any history in histories {
-      any change in history.changes { windows[n - 1].end < change.at < windows[n].start }
+    any lane in lanes {
+      any change in lane.history.changes { windows[n - 1].end < change.at < windows[n].start }
     }
   }
 

@@ -16,8 +16,8 @@ fn found(
   }
 
   events = Events(times.map(time => Event(time, "")))
-  histories = [History([]), History(flag.changes)]
-  windows(extent, focus, events, histories).map(window => (window.start, window.end))
+  lanes = [Lane(Track("silent")), Lane(flag)]
+  windows(extent, focus, events, lanes).map(window => (window.start, window.end))
 }
 
 const near = Focus { before: 5, after: 10 }

@@ -1,7 +1,7 @@
-// Puts a track's changes in order, and finds the moments that need a column.
+// Puts a track's changes in order, and looks them up by time.
 part history_lemmas
 
-import ./track { Change, Track, Value }
+import ./track { Change, Value }
 
 // A stretch of time, which includes both its ends.
 pub data Window { start: Int, end: Int } where start <= end
@@ -193,47 +193,6 @@ pub fn History.step_at(self, time: Int) -> Step {
 
 pub fn Step.is_change(self) -> Bool { @before != @after or not @brief.is_empty() }
 
-// Returns the distinct times in the windows at which something changed, in order, along with the
-// `extra` ones.
-pub fn moments(histories: [History], windows: [Window], extra: [Int]) -> List<Int> {
-  claim is_rising(result)
-  claim every time in extra { result.has(time) }
-  claim every time in result {
-    extra.has(time) or (is_in_window(windows, time) and is_change_time(histories, time))
-  }
-
-  claim every history in histories {
-    every change in history.changes {
-      if is_in_window(windows, change.at) { result.has(change.at) }
-    }
-  }
-
-  var times = copy extra
-  for history in histories {
-    for window in windows {
-      for change in history.changes_in(window) { times.push(change.at) }
-    }
-  }
-
-  times.sort()
-  times.dedup()
-  times
-}
-
-// Returns the first and last times that were recorded, if any were. The picture runs between them,
-// even if nothing changed at either.
-pub fn bounds(tracks: [Track]) -> List<Int> {
-  claim result.is_empty() == every track in tracks { track.changes.is_empty() }
-  claim every track in tracks {
-    every record in track.changes { result.size == 2 and result[0] <= record.at <= result[1] }
-  }
-
-  claim every time: Int { result.has(time) == is_first_or_last(tracks, time) }
-
-  times = tracks.flat_map(track => track.changes.map(change => change.at))
-  [times.min() else return [], times.max() else return []]
-}
-
 pub spec fn is_between(time: Int, after: Int?, before: Int?) -> Bool {
   (if after is some(start) { start < time }) and if before is some(end) { time < end }
 }
@@ -253,25 +212,6 @@ spec fn is_counted(records: [Change], index: Int, after: Int?, before: Int?) -> 
 
 pub spec fn is_in_window(windows: [Window], time: Int) -> Bool {
   any window in windows { window.start <= time <= window.end }
-}
-
-pub spec fn is_change_time(histories: [History], time: Int) -> Bool {
-  any history in histories {
-    any change in history.changes { change.at == time }
-  }
-}
-
-// Some record has this time, and either none is earlier or none is later.
-pub spec fn is_first_or_last(tracks: [Track], time: Int) -> Bool {
-  (any track in tracks {
-    any record in track.changes { record.at == time }
-  })
-    and ((every track in tracks {
-      every record in track.changes { time <= record.at }
-    })
-      or every track in tracks {
-        every record in track.changes { record.at <= time }
-      })
 }
 
 // The record at this index has another value than the one just before it, or than unknown if it's
@@ -317,12 +257,6 @@ spec fn latest(records: [Change], time: Int) -> Int? {
     rival
   } else {
     records.size - 1
-  }
-}
-
-pub spec fn is_rising(times: [Int]) -> Bool {
-  every j in 0..times.size {
-    every i in 0..j { times[i] < times[j] }
   }
 }
 

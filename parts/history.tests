@@ -1,3 +1,5 @@
+import ./track { Track }
+
 fn history(values: [(Int, Value)]) -> History { History(Track("", values).changes) }
 
 test "changes are sorted by time, and ties keep their order" {
@@ -19,18 +21,6 @@ test "a pulse that lasts no time is kept" {
   step = pulse.step_at(5)
   expect step.before == :off and step.brief == [Change { at: 5, value: :on }] and step.after == :off
   expect pulse.step_at(5).is_change() and not pulse.step_at(6).is_change()
-}
-
-test "the moments are the times of changes, and the first and last that were recorded" {
-  tracks = [
-    Track("a", [(0, :unknown), (7, :on), (8, :on), (20, :on)]),
-    Track("b", [(7, :off), (3, :on)]),
-  ]
-
-  histories = tracks.map(track => History(track.changes))
-  expect moments(histories, [Window { start: 0, end: 20 }], bounds(tracks)) == [0, 3, 7, 20]
-  expect moments(histories, [Window { start: 4, end: 7 }], [5]) == [5, 7]
-  expect bounds([Track("empty")]).is_empty()
 }
 
 type SmallTime = Int where 0 <= it <= 6

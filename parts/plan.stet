@@ -1,26 +1,21 @@
 // Decides where everything in a picture goes, before any of it is written.
 part plan_lemmas
 
-import unicode { display_width }
 import ./content { Content, Interval, Label }
 import ./cut
 import ./events { Event, Events, numbers_of }
 import ./focus { ends_window }
 import ./history { History, Window, is_in_window, value_at }
+import ./lane { Lane }
 import ./layout { Page, calls_for }
+import ./margin { Margin }
 import ./options { Options }
 import ./ruler { Slot, is_panel }
 import ./scale { Scale, Span }
-import ./text { printable }
-import ./trace { Pen, has_upper_tier }
+import ./times
+import ./trace { Pen }
 import ./track { Change, Track }
 import ./zoom
-
-// A track that's ready to be drawn.
-pub data Lane { name: Text, history: History, is_tall: Bool }
-
-// The margin holds the names, and then the word "on" or "off" if any track is a flag.
-pub data Margin { name_width: Int, level_width: Int }
 
 pub type Plan {
   pub readonly lanes: List<Lane>,
@@ -72,22 +67,16 @@ pub fn Plan.of(tracks: [Track], options: Options) -> Plan? {
   // changed then. The windows are cut from that.
   claim if result is some(plan) {
     any extent: Window {
-      is_extent(extent, tracks, options.events)
+      times.is_extent(extent, tracks, options.events)
         and plan.pen.start == extent.start
-        and focus.are_drawn(
-          plan.windows,
-          extent,
-          options.focus,
-          plan.events.in_order,
-          plan.lanes.map(lane => lane.history),
-        )
+        and focus.are_drawn(plan.windows, extent, options.focus, plan.events.in_order, plan.lanes)
     }
   }
 
   // The earliest and latest records have a slot if they're in a window.
   claim if result is some(plan) {
     every time: Int {
-      if history.is_first_or_last(tracks, time) and is_in_window(plan.windows, time) {
+      if times.is_first_or_last(tracks, time) and is_in_window(plan.windows, time) {
         has_slot(plan.panels, time)
       }
     }
@@ -97,7 +86,7 @@ pub fn Plan.of(tracks: [Track], options: Options) -> Plan? {
   claim if result is some(plan) {
     every time: Int {
       if has_slot(plan.panels, time) {
-        history.is_first_or_last(tracks, time)
+        times.is_first_or_last(tracks, time)
           or (any event in options.events { event.at == time })
           or (any window in plan.windows { window.start == time or window.end == time })
           or any lane in plan.lanes { lane.history.changes.any(change => change.at == time) }
@@ -116,23 +105,14 @@ pub fn Plan.of(tracks: [Track], options: Options) -> Plan? {
     plan.kept == plan.panels
   }
 
-  histories = tracks.map(track => History(track.changes))
+  lanes = tracks.map(track => Lane(track))
   events = Events(options.events)
-  bounds = history.bounds(tracks)
+  bounds = times.bounds(tracks)
   event_times = options.events.map(event => event.at)
-  extent = try extent_of(bounds + event_times)
-  prove is_extent(extent, tracks, options.events)
-  windows = focus.windows(extent, options.focus, events, histories)
-  moments = history.moments(histories, windows, landmarks(windows, bounds, event_times))
-  spec all_histories = histories
-  lanes = lanes_of(tracks, histories)
-  prove focus.are_drawn(
-    windows,
-    extent,
-    options.focus,
-    events.in_order,
-    lanes.map(lane => lane.history),
-  )
+  extent = try times.extent_of(bounds, event_times)
+  prove times.is_extent(extent, tracks, options.events)
+  windows = focus.windows(extent, options.focus, events, lanes)
+  moments = times.moments(lanes, windows, times.landmarks(windows, bounds, event_times))
   margin = Margin(lanes, options)
   width = options.width - margin.name_width - margin.level_width
   pen = Pen { charset: options.charset, start: extent.start, width }
@@ -149,12 +129,6 @@ pub fn Plan.of(tracks: [Track], options: Options) -> Plan? {
 
   panels = arrange(moments, windows, content, scale, page)
   prove every time: Int { has_slot(panels, time) == moments.has(time) }
-  prove every time: Int {
-    if history.is_change_time(all_histories, time) {
-      any lane in lanes { lane.history.changes.any(change => change.at == time) }
-    }
-  }
-
   prove panels.first()?.first()?.time == moments[0]
   kept = cut.kept_panels(panels, options.last_panels, events, lanes)
   Plan { lanes, events, windows, margin, pen, scale, panels, kept }
@@ -168,46 +142,6 @@ pub fn Plan.left_out(self, history: History, place: Size) -> [Change] {
   history.changes_between(@kept.get(place - 1)?.last()?.time, @kept.get(place)?.first()?.time)
 }
 
-fn extent_of(times: [Int]) -> Window? { Window { start: try times.min(), end: try times.max() } }
-
-// The times that have a column even if nothing changed then.
-fn landmarks(windows: [Window], bounds: [Int], event_times: [Int]) -> List<Int> {
-  claim every time: Int {
-    result.has(time)
-      == (event_times.has(time)
-        or (bounds.has(time) and is_in_window(windows, time))
-        or any window in windows { window.start == time or window.end == time })
-  }
-
-  windows.map(window => window.start)
-    + windows.map(window => window.end)
-    + bounds.filter(time => windows.any(window => window.has(time)))
-    + event_times
-}
-
-fn lanes_of(tracks: [Track], take histories: List<History>) -> List<Lane> {
-  claim result.map(lane => lane.history) == old histories
-  claim every lane in result { lane.is_tall == has_upper_tier(lane.history) }
-
-  var lanes = List<Lane>()
-  for index, history in take histories {
-    is_tall = has_upper_tier(history)
-    lanes.push(Lane { name: printable(tracks[index].name), history, is_tall })
-  }
-
-  lanes
-}
-
-fn Margin.new(lanes: [Lane], options: Options) -> Margin {
-  // A name that would take over a third of the width gets a line to itself instead.
-  name_widths =
-    (lanes.map(lane => lane.name) + [options.heading()]).map(name => display_width(name))
-  Margin {
-    name_width: name_widths.filter(width => width <= options.width / 3).max() else 0,
-    level_width: if lanes.any(lane => lane.is_tall) { " off ".size } else { 2 },
-  }
-}
-
 // Lists what has to be shown from each moment to the next.
 fn intervals_between(
   moments: [Int],
@@ -217,7 +151,7 @@ fn intervals_between(
   pen: Pen,
   origin: Int,
 ) -> List<Interval> {
-  proved require history.is_rising(moments) and focus.are_in_order(windows)
+  proved require times.is_rising(moments) and focus.are_in_order(windows)
   claim has_spans_of(result, moments, windows)
   claim asks_only_for_labels(result, moments, lanes, events, pen, origin)
 
@@ -276,7 +210,7 @@ fn arrange(
   scale: Scale,
   page: Page,
 ) -> List<List<Slot>> {
-  proved require moments.size > 0 and history.is_rising(moments)
+  proved require moments.size > 0 and times.is_rising(moments)
   proved require has_spans_of(content.intervals, moments, windows)
     and fills_windows(moments, windows)
   claim every slots in result { is_panel(slots, page.width) }
@@ -352,23 +286,6 @@ pub spec fn is_in_time_order(panels: [List<Slot>]) -> Bool {
         every earlier in above { earlier.time < slot.time }
       }
     }
-  }
-}
-
-spec fn is_extent(extent: Window, tracks: [Track], events: [Event]) -> Bool {
-  opaque
-
-  is_listed(extent.start, tracks, events)
-    and is_listed(extent.end, tracks, events)
-    and (every event in events { extent.start <= event.at <= extent.end })
-    and every track in tracks {
-      every record in track.changes { extent.start <= record.at <= extent.end }
-    }
-}
-
-spec fn is_listed(time: Int, tracks: [Track], events: [Event]) -> Bool {
-  (any event in events { event.at == time }) or any track in tracks {
-    any record in track.changes { record.at == time }
   }
 }
 

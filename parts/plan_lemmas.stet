@@ -22,7 +22,7 @@ proof fn slots_fill_panel(
 
 // A panel stops at the first moment that ends a window, so it can't get past its own window's end.
 proof fn panel_stays_in_window(slots: [Slot], first: Int, moments: [Int], windows: [Window]) {
-  require history.is_rising(moments) and fills_windows(moments, windows)
+  require times.is_rising(moments) and fills_windows(moments, windows)
   require slots.size > 0 and 0 <= first and first + slots.size <= moments.size
   require every n, slot in slots { slot.time == moments[first + n] }
   require every i in first..first + slots.size - 1 { not ends_window(windows, moments[i]) }

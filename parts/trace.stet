@@ -15,10 +15,6 @@ pub type Tier = upper | lower
 // take.
 pub data Pen { charset: Charset, start: Int, width: Int }
 
-pub fn has_upper_tier(history: History) -> Bool {
-  history.changes.any(change => change.value is :on | :off)
-}
-
 // An unknown value that lasted no time is only named in a note, so it isn't shaded.
 pub fn draws_shade(history: History, window: Window) -> Bool {
   history.step_at(window.start).after == :unknown or history.changes_in(window).any(change => {
