@@ -10,6 +10,7 @@ import ./lane { Lane }
 import ./layout { Page, calls_for }
 import ./margin { Margin }
 import ./options { Options }
+import ./rooms { Texts, has_spans_of }
 import ./ruler { Slot, is_panel }
 import ./scale { Scale, Span }
 import ./times
@@ -116,17 +117,10 @@ pub fn Plan.of(tracks: [Track], options: Options) -> Plan? {
   margin = Margin(lanes, options)
   width = options.width - margin.name_width - margin.level_width
   pen = Pen { charset: options.charset, start: extent.start, width }
-  content = Content(intervals_between(moments, windows, lanes, events, pen, options.origin))
+  texts = Texts { lanes, events, pen, origin: options.origin }
+  content = rooms.content_of(moments, windows, texts)
   page = Page { width, idle_width: options.idle_width }
   scale = options.scale else zoom.best_scale(content, page)
-  prove every i, time in moments {
-    every room: Int {
-      if calls_for(room, content.intervals, i) {
-        needs_room(room, time, lanes, events, pen, options.origin)
-      }
-    }
-  }
-
   panels = arrange(moments, windows, content, scale, page)
   prove every time: Int { has_slot(panels, time) == moments.has(time) }
   prove panels.first()?.first()?.time == moments[0]
@@ -141,66 +135,6 @@ pub fn Plan.left_out(self, history: History, place: Size) -> [Change] {
 
   history.changes_between(@kept.get(place - 1)?.last()?.time, @kept.get(place)?.first()?.time)
 }
-
-// Lists what has to be shown from each moment to the next.
-fn intervals_between(
-  moments: [Int],
-  windows: [Window],
-  lanes: [Lane],
-  events: Events,
-  pen: Pen,
-  origin: Int,
-) -> List<Interval> {
-  proved require times.is_rising(moments) and focus.are_in_order(windows)
-  claim has_spans_of(result, moments, windows)
-  claim asks_only_for_labels(result, moments, lanes, events, pen, origin)
-
-  var intervals = List.filled_by(moments.size, index => {
-    is_last = focus.is_last_in_window(windows, moments[index])
-    end = if is_last { none } else { elapsed(moments[0], moments[index + 1]) }
-    span = Span { start: elapsed(moments[0], moments[index]), end }
-    Interval { span, time_room: ruler.time_room(moments[index], origin) }
-  })
-
-  for lane in lanes {
-    changes = lane.history.changes
-    var until: Size = 0
-    for n, change in changes {
-      if change.value is not :state(_) { continue }
-      since = index_from(moments, change.at, guess: until)
-      until = index_from(moments, changes.get(n + 1)?.at, guess: since + 1)
-
-      // Measuring takes time, so it's skipped for a label that isn't drawn.
-      if since == until { continue }
-      room = pen.label_room(change.value) else panic("a state has a label")
-      prove every index in since..until { value_at(changes, moments[index]) == change.value }
-      intervals[until - 1].ending.push(Label { since, room })
-    }
-  }
-
-  // Like a state's label, a mark can run past other moments, as far as the next mark.
-  for n, event in events.in_order {
-    invariant asks_only_for_labels(intervals, moments, lanes, events, pen, origin)
-
-    room = events.mark_room(event.at) else continue
-    since = index_from(moments, event.at, guess: 0)
-    until = index_from(moments, events.in_order.get(n + 1)?.at, guess: since + 1)
-    if since == until { continue }
-    prove every index in since..until { is_mark_room(room, moments[index], events.in_order) }
-    intervals[until - 1].ending.push(Label { since, room, repeats: false })
-  }
-
-  intervals
-}
-
-// The index of the first moment from this time on, or their number if there's no time. A label
-// often begins where another ended, and ends a moment later, so a guess can save the search.
-fn index_from(moments: [Int], start: Int?, guess: Int) -> Size {
-  limit = start else return moments.size
-  if moments.get(guess) == limit { guess } else { moments.partition_point(time => time < limit) }
-}
-
-fn elapsed(start: Int, time: Int) -> u64 { u64(i128(time) - start) }
 
 // Gives each moment a slot in a panel.
 fn arrange(
@@ -323,19 +257,10 @@ pub spec fn has_true_fits(panels: [List<Slot>], windows: [Window], scale: Scale)
   }
 }
 
-spec fn has_spans_of(intervals: [Interval], moments: [Int], windows: [Window]) -> Bool {
-  intervals.size == moments.size and every i, interval in intervals {
-    interval.span.start == moments[i] - moments[0]
-      and (interval.span.end is none) == ends_window(windows, moments[i])
-      and if interval.span.end is some(end) {
-        i + 1 < moments.size and end == moments[i + 1] - moments[0]
-      }
-  }
-}
-
 // Every slot but a window's last is cut if it's idle, to suit its time or one of its labels.
 pub spec fn Plan.compresses_idle_time(self, options: Options) -> Bool {
   zero = @panels.first()?.first()?.time else return false
+  texts = Texts { lanes: @lanes, events: @events, pen: @pen, origin: options.origin }
   every p, slots in @panels {
     every n, slot in slots {
       if time_after(@panels, @windows, p, n) is some(next) {
@@ -343,7 +268,7 @@ pub spec fn Plan.compresses_idle_time(self, options: Options) -> Bool {
         true_width = @scale.columns_between(slot.time - zero, next - zero)
         (slot.fit == :compressed) == (width < true_width)
           and if true_width > options.idle_width or true_width > @pen.width {
-            needs_room(width - 2, slot.time, @lanes, @events, @pen, options.origin)
+            texts.need_room(width - 2, slot.time)
           } else {
             width >= true_width
           }
@@ -363,47 +288,4 @@ spec fn is_cut_if_idle(
   is_idle = true_width > page.idle_width or true_width > page.width
   (slot.fit == :compressed) == (width < true_width)
     and if is_idle { calls_for(width - 2, intervals, index) } else { width >= true_width }
-}
-
-// The time, the latest event's mark, or the label of a track's value at that time, takes at least
-// this many columns.
-spec fn needs_room(
-  room: Int,
-  time: Int,
-  lanes: [Lane],
-  events: Events,
-  pen: Pen,
-  origin: Int,
-) -> Bool {
-  room <= signed_decimal(time - origin).size + 1
-    or is_mark_room(room, time, events.in_order)
-    or any lane in lanes {
-      pen.label_room(value_at(lane.history.changes, time)) is some(needed) and room <= needed
-    }
-}
-
-spec fn is_mark_room(room: Int, time: Int, events: [Event]) -> Bool {
-  any n, event in events {
-    event.at <= time
-      and (n + 1 == events.size or time < events[n + 1].at)
-      and room <= numbers_of(events, event.at).size + 2
-  }
-}
-
-spec fn asks_only_for_labels(
-  intervals: [Interval],
-  moments: [Int],
-  lanes: [Lane],
-  events: Events,
-  pen: Pen,
-  origin: Int,
-) -> Bool {
-  intervals.size == moments.size and every last, interval in intervals {
-    needs_room(interval.time_room, moments[last], lanes, events, pen, origin)
-      and every label in interval.ending {
-        every i in label.since..=last {
-          needs_room(label.room, moments[i], lanes, events, pen, origin)
-        }
-      }
-  }
 }
