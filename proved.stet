@@ -7,11 +7,11 @@ import ./parts/history {
 }
 import ./parts/lane { Lane }
 import ./parts/plan {
-  Plan, has_one_place, has_slot, is_left_out, no_change_is_skipped, spanned_change_has_slot,
-  time_after,
+  Plan, has_one_place, is_left_out, no_change_is_skipped, spanned_change_has_slot,
 }
 import ./parts/ruler { Slot, is_marked }
 import ./parts/scale { Fit }
+import ./parts/slots { has_slot, time_after }
 import ./parts/strip { Cell, Strip }
 import ./parts/trace { Tier, is_edge }
 import ./timelines { Change, Event, Options, Track, Value, draw }

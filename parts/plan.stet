@@ -1,18 +1,21 @@
 // Decides where everything in a picture goes, before any of it is written.
 part plan_lemmas
 
-import ./content { Content, Interval, Label }
-import ./cut
-import ./events { Event, Events, numbers_of }
-import ./focus { ends_window }
-import ./history { History, Window, is_in_window, value_at }
+import ./events { Events }
+import ./focus
+import ./history { History, Window, is_in_window }
+import ./keep
 import ./lane { Lane }
-import ./layout { Page, calls_for }
+import ./layout { Page }
 import ./margin { Margin }
 import ./options { Options }
-import ./rooms { Texts, has_spans_of }
+import ./rooms { Texts }
 import ./ruler { Slot, is_panel }
-import ./scale { Scale, Span }
+import ./scale { Scale }
+import ./slots {
+  arrange, compresses_idle_time, has_slot, has_true_fits, is_in_one_window, is_in_time_order,
+  time_after,
+}
 import ./times
 import ./trace { Pen }
 import ./track { Change, Track }
@@ -37,7 +40,7 @@ pub type Plan {
     }
   }
   claim is_in_time_order(@kept) and every slots in @kept { @panels.has(slots) }
-  claim cut.marks_each_skip(@kept, @panels, @lanes)
+  claim keep.marks_each_skip(@kept, @panels, @lanes)
   claim every event in @events.in_order { has_slot(@kept, event.at) }
   claim every window in @windows {
     has_slot(@panels, window.start) and has_slot(@panels, window.end)
@@ -96,9 +99,16 @@ pub fn Plan.of(tracks: [Track], options: Options) -> Plan? {
   }
 
   claim if result is some(plan) and options.scale is some(asked) { plan.scale == asked }
-  claim if result is some(plan) { plan.compresses_idle_time(options) }
   claim if result is some(plan) {
-    cut.are_kept(plan.kept, plan.panels, options.last_panels, plan.events.in_order, plan.lanes)
+    texts = Texts { lanes: plan.lanes, events: plan.events, pen: plan.pen, origin: options.origin }
+    idle_width = min(options.idle_width, plan.pen.width)
+    compresses_idle_time(plan.panels, plan.windows, plan.scale, idle_width, (room, time) => {
+      texts.need_room(room, time)
+    })
+  }
+
+  claim if result is some(plan) {
+    keep.are_kept(plan.kept, plan.panels, options.last_panels, plan.events.in_order, plan.lanes)
   }
 
   claim if result is some(plan)
@@ -122,9 +132,7 @@ pub fn Plan.of(tracks: [Track], options: Options) -> Plan? {
   page = Page { width, idle_width: options.idle_width }
   scale = options.scale else zoom.best_scale(content, page)
   panels = arrange(moments, windows, content, scale, page)
-  prove every time: Int { has_slot(panels, time) == moments.has(time) }
-  prove panels.first()?.first()?.time == moments[0]
-  kept = cut.kept_panels(panels, options.last_panels, events, lanes)
+  kept = keep.kept_panels(panels, options.last_panels, events, lanes)
   Plan { lanes, events, windows, margin, pen, scale, panels, kept }
 }
 
@@ -136,156 +144,7 @@ pub fn Plan.left_out(self, history: History, place: Size) -> [Change] {
   history.changes_between(@kept.get(place - 1)?.last()?.time, @kept.get(place)?.first()?.time)
 }
 
-// Gives each moment a slot in a panel.
-fn arrange(
-  moments: [Int],
-  windows: [Window],
-  content: Content,
-  scale: Scale,
-  page: Page,
-) -> List<List<Slot>> {
-  proved require moments.size > 0 and times.is_rising(moments)
-  proved require has_spans_of(content.intervals, moments, windows)
-    and fills_windows(moments, windows)
-  claim every slots in result { is_panel(slots, page.width) }
-  claim is_in_time_order(result)
-  claim every time in moments { has_slot(result, time) }
-  claim every slots in result {
-    every slot in slots { moments.has(slot.time) }
-  }
-
-  claim result.size > 0 and result[0][0].time == moments[0]
-  claim every slots in result { is_in_one_window(slots, windows) }
-  claim has_true_fits(result, windows, scale)
-  claim every p, slots in result {
-    every n, slot in slots {
-      if time_after(result, windows, p, n) is some(next) {
-        true_width = scale.columns_between(slot.time - moments[0], next - moments[0])
-        any i, time in moments {
-          slot.time == time and is_cut_if_idle(slot, true_width, page, content.intervals, i)
-        }
-      }
-    }
-  }
-
-  laid_out = layout.lay_out(content, scale, page)
-  panels = laid_out.map(panel => ruler.slots(panel, moments, content.intervals, scale))
-
-  prove every p, slots in panels { is_panel(slots, page.width) } by {
-    slots_fill_panel(slots, laid_out[p], moments, content.intervals, scale, page)
-  }
-
-  prove every p, slots in panels { is_in_one_window(slots, windows) } by {
-    panel_stays_in_window(slots, laid_out[p].first, moments, windows)
-  }
-
-  // Each moment's slot is in the panel that its interval was laid out in.
-  prove every p, panel in laid_out {
-    every i, time in moments {
-      if panel.first <= i < panel.end() { panels[p][i - panel.first].time == time }
-    }
-  }
-
-  // The next slot is that of the next moment, even across the end of a panel.
-  prove every p, slots in panels {
-    every n in 0..slots.size {
-      time_after(panels, windows, p, n)
-        == if ends_window(windows, slots[n].time) {
-          none
-        } else {
-          moments.get(laid_out[p].first + n + 1)
-        }
-    }
-  }
-
-  panels
-}
-
-pub spec fn has_slot(panels: [List<Slot>], time: Int) -> Bool {
-  any slots in panels {
-    any slot in slots { slot.time == time }
-  }
-}
-
 // The time is after the panel before this place, and before the one that's there.
 pub spec fn is_left_out(panels: [List<Slot>], place: Int, time: Int) -> Bool {
   history.is_between(time, panels.get(place - 1)?.last()?.time, panels.get(place)?.first()?.time)
-}
-
-// An earlier moment is further left, or in an earlier panel. So no time has two slots.
-pub spec fn is_in_time_order(panels: [List<Slot>]) -> Bool {
-  every p, slots in panels {
-    every n, slot in slots {
-      (every left in slots[..n] { left.time < slot.time }) and every above in panels[..p] {
-        every earlier in above { earlier.time < slot.time }
-      }
-    }
-  }
-}
-
-pub spec fn is_in_one_window(slots: [Slot], windows: [Window]) -> Bool {
-  any window in windows {
-    every slot in slots { window.start <= slot.time <= window.end }
-  }
-}
-
-// Each moment is in a window, and each window ends at a moment.
-spec fn fills_windows(moments: [Int], windows: [Window]) -> Bool {
-  (every time in moments { is_in_window(windows, time) })
-    and every window in windows { moments.has(window.end) }
-}
-
-// The time of the slot that follows a panel's nth in its window, whether in that panel or the next.
-pub spec fn time_after(panels: [List<Slot>], windows: [Window], p: Int, n: Int) -> Int? {
-  slots = try panels.get(p)
-  if ends_window(windows, (try slots.get(n)).time) { return none }
-  next = slots.get(n + 1) else return (try (try panels.get(p + 1)).first()).time
-  next.time
-}
-
-// Each slot's fit says how its width compares with the time up to the next slot. Only a window's
-// last is open-ended.
-pub spec fn has_true_fits(panels: [List<Slot>], windows: [Window], scale: Scale) -> Bool {
-  every p, slots in panels {
-    every n, slot in slots {
-      if time_after(panels, windows, p, n) is some(next) {
-        slot.fit.is_true(scale, next - slot.time, slot.end - slot.start)
-      } else {
-        slot.fit == :open_ended
-      }
-    }
-  }
-}
-
-// Every slot but a window's last is cut if it's idle, to suit its time or one of its labels.
-pub spec fn Plan.compresses_idle_time(self, options: Options) -> Bool {
-  zero = @panels.first()?.first()?.time else return false
-  texts = Texts { lanes: @lanes, events: @events, pen: @pen, origin: options.origin }
-  every p, slots in @panels {
-    every n, slot in slots {
-      if time_after(@panels, @windows, p, n) is some(next) {
-        width = slot.end - slot.start
-        true_width = @scale.columns_between(slot.time - zero, next - zero)
-        (slot.fit == :compressed) == (width < true_width)
-          and if true_width > options.idle_width or true_width > @pen.width {
-            texts.need_room(width - 2, slot.time)
-          } else {
-            width >= true_width
-          }
-      }
-    }
-  }
-}
-
-spec fn is_cut_if_idle(
-  slot: Slot,
-  true_width: Int,
-  page: Page,
-  intervals: [Interval],
-  index: Int,
-) -> Bool {
-  width = slot.end - slot.start
-  is_idle = true_width > page.idle_width or true_width > page.width
-  (slot.fit == :compressed) == (width < true_width)
-    and if is_idle { calls_for(width - 2, intervals, index) } else { width >= true_width }
 }

@@ -1,9 +1,9 @@
 // Chooses which of the panels that were laid out are written.
 import ./events { Event, Events }
 import ./lane { Lane }
-import ./plan { has_slot, is_in_time_order }
 import ./ruler { Slot, extent }
 import ./scale { Positive }
+import ./slots { has_slot, is_in_time_order }
 
 // Returns the last so many panels, after any earlier ones that the picture can't do without.
 pub fn kept_panels(
