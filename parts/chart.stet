@@ -9,9 +9,10 @@ import ./options { Options }
 import ./plan { Plan }
 import ./ruler { Slot, is_marked }
 import ./strip { Strip }
-import ./text { printable, wrap }
+import ./text { printable }
 import ./trace { Tier, draws_shade }
 import ./track { Change, Track }
+import ./wrap { wrap }
 
 type Chart { plan: Plan, options: Options }
 

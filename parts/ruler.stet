@@ -5,7 +5,6 @@ import ./history { Window }
 import ./layout { Panel }
 import ./scale { Fit, Scale }
 import ./strip { Cell, Strip }
-import ./text { Row }
 
 // A moment in its panel. It's drawn at `start`, and the values that it led to are drawn up to
 // `end`.
@@ -41,14 +40,15 @@ pub fn time_room(time: Int, origin: Int) -> Size {
   time_label(time, origin).size + 1
 }
 
+// A time is ASCII, so each of the row's bytes is one column.
 pub fn draw_times(slots: [Slot], origin: Int) -> Text {
-  var row = Row()
+  var row = ""
   for slot in slots {
-    row.fill_to(slot.start, " ")
-    row.write(time_label(slot.time, origin))
+    while row.size < slot.start { row.push(' ') }
+    row.add(time_label(slot.time, origin))
   }
 
-  row.text
+  row
 }
 
 pub fn draw_line(slots: [Slot], charset: Charset) -> Strip {

@@ -1,0 +1,75 @@
+import ./direction { left_to_right_mark }
+import ./text { printable }
+
+expect wrap("one two three", 7) == ["one two", "three"]
+expect wrap("a abcdefg b", 5) == ["a", `abcd\`, "efg b"]
+expect wrap("日本語", 5) == [`日本\`, "語"]
+expect wrap("日本 語", 7) == ["日本 語"] and wrap("日本 語", 6) == ["日本", "語"]
+expect wrap("e\u{301}".repeat(4), 3) == ["e\u{301}e\u{301}\\", "e\u{301}e\u{301}"]
+
+// These consonants all join into one letter, which is wider than the line.
+expect wrap("\u{1100}".repeat(3), 4) == ["\u{1100}\\", "\u{1100}\u{1100}"]
+
+// The backslash isn't part of the text, so it comes after the mark.
+expect wrap("\u{5d0}".repeat(4), 3)
+  == ["\u{200e}\u{5d0}\u{5d0}\u{200e}\\", "\u{200e}\u{5d0}\u{5d0}\u{200e}"]
+
+// A line that begins or ends where a fenced text does has just one mark there.
+expect wrap(printable("\u{5d0} \u{5d1}\u{5d2}"), 3)
+  == ["\u{200e}\u{5d0}\u{200e}", "\u{200e}\u{5d1}\u{5d2}\u{200e}"]
+
+type Narrow = Int where 3 <= it <= 12
+
+// A backslash that ends a line may be the text's own, so both readings are followed.
+fn check_wrap(text: Str, width: Int) {
+  whole = squeezed(text)
+  var ends = Set.of([0])
+  for line in wrap(text, width) {
+    expect display_width(line) <= width
+    readings = [squeezed(line), squeezed(line.trim_suffix("\\"))]
+    ends = Set.of(ends.keys().flat_map(end => {
+      readings.filter(read => whole[end..].starts_with(read)).map(read => end + read.size)
+    }))
+  }
+
+  expect ends.has(whole.size)
+}
+
+fn squeezed(text: Str) -> Text { text.replace(" ", "").replace(left_to_right_mark, "") }
+
+test "wrapped text fits, and loses only spaces" (text: Text, width: Narrow) {
+  check_wrap(printable(text), width)
+}
+
+// Characters that join with their neighbors into one letter, whose width may not be their sum.
+const joiners: List<Text> = [
+  "\u{200d}",
+  "\u{fe0f}",
+  "\u{20e3}",
+  "\u{301}",
+  "\u{600}",
+  "\u{903}",
+  "\u{1100}",
+  "\u{1f3fd}",
+  "\u{1f1e9}",
+  "\u{1f468}",
+  "\u{2764}",
+  "1",
+  " ",
+]
+
+test "so does every short run of characters that join" {
+  var texts: List<Text> = [""]
+  for _ in 0..4 {
+    texts = texts.flat_map(text => joiners.map(joiner => text + joiner))
+  }
+
+  for text in texts {
+    for width in 3..=5 { check_wrap(text, width) }
+  }
+}
+
+test "and so do long runs of them" (runs: List<(u8, Narrow)>, width: Narrow) {
+  parts = runs.map(((pick, count)) => joiners[Int(pick) % joiners.size].repeat(count - 2))
+  check_wrap(parts.join(""), width)
+}
