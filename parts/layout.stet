@@ -16,7 +16,7 @@ pub data Page { width: Int, idle_width: Positive } where width >= narrowest + ga
 pub data Panel { first: Size, edges: List<Int> }
 
 pub fn lay_out(content: Content, scale: Scale, page: Page) -> List<Panel> {
-  require labels_can_fit(content.intervals, page)
+  require texts_can_fit(content.intervals, page)
 
   spec intervals = content.intervals
 
@@ -51,7 +51,7 @@ pub fn lay_out(content: Content, scale: Scale, page: Page) -> List<Panel> {
 // Takes as many of the intervals from `first` up to `end` as fit. One that's open-ended is the
 // last.
 pub fn fill_panel(content: Content, first: Size, end: Size, scale: Scale, page: Page) -> Panel {
-  proved require first < end <= content.intervals.size and labels_can_fit(content.intervals, page)
+  proved require first < end <= content.intervals.size and texts_can_fit(content.intervals, page)
 
   spec intervals = content.intervals
 
@@ -61,11 +61,12 @@ pub fn fill_panel(content: Content, first: Size, end: Size, scale: Scale, page: 
   claim compresses_idle_time(result, intervals, scale, page)
   claim stops_at_open_end(result, intervals)
 
-  // `overhang` is how far the labels so far run past the last edge.
-  var edges: List<Int> = [0], right_edge = 0, overhang: Int = content.repeated_rooms[first]
+  // A label can run past its interval's end, but not past its panel's. So the panel's last interval
+  // is stretched to `right_edge`, which is where the intervals and the labels so far all end.
+  var edges: List<Int> = [0], right_edge: Int = content.repeated_rooms[first]
   for index in first..end {
-    invariant every edge in edges { edge <= edges[index - first] }
-    invariant replaced_labels_fit(intervals, first, edges)
+    invariant every edge in edges { edge <= edges[index - first] <= right_edge }
+    invariant ended_texts_fit(intervals, first, edges)
     invariant index == first or every label: Label {
       if is_on_show(label, intervals, index - 1) {
         fits(label, first, edges[..index - first], right_edge)
@@ -74,13 +75,13 @@ pub fn fill_panel(content: Content, first: Size, end: Size, scale: Scale, page: 
 
     invariant every label: Label {
       if is_on_show(label, intervals, index) and label.since < index {
-        fits(label, first, edges, edges[index - first] + overhang)
+        fits(label, first, edges, right_edge)
       }
     }
 
-    invariant overhang <= 0 or any label: Label {
-      is_on_show(label, intervals, index)
-        and not fits(label, first, edges, edges[index - first] + overhang - 1)
+    // Only a label that's still on show can put the right edge beyond the last edge.
+    invariant right_edge == edges[index - first] or any label: Label {
+      is_on_show(label, intervals, index) and not fits(label, first, edges, right_edge - 1)
     }
 
     invariant compresses_idle_time(Panel { first, edges }, intervals, scale, page)
@@ -91,25 +92,14 @@ pub fn fill_panel(content: Content, first: Size, end: Size, scale: Scale, page: 
 
     interval = content.intervals[index]
     start = edges[index - first]
-    overhang = max(overhang, content.new_rooms[index])
+    width =
+      interval_width(interval.span.true_width(scale), room_needed(interval, first, edges), page)
 
-    // A label only widens the last interval that it's in, and so breaks the scale in one place.
-    var needed = max(narrowest, interval.time_room)
-    for done, label in interval.ending {
-      invariant every seen in interval.ending[..done] { fits(seen, first, edges, start + needed) }
-      invariant max(narrowest, interval.time_room) <= needed
-      invariant needed <= max(max(narrowest, interval.time_room), overhang)
-
-      if label.since < first and not label.repeats { continue }
-      needed = max(needed, label.room - (start - edges[max(label.since - first, 0)]))
-    }
-
-    width = interval_width(interval.span.true_width(scale), needed, page)
-    width_if_last = max(width, overhang)
-    if width_if_last > page.width - start { break }
+    // Any interval may turn out to be the last, so it's only taken if it would fit when stretched.
+    stretched_width = max(width, max(right_edge - start, content.new_rooms[index]))
+    if stretched_width > page.width - start { break }
     edges.push(start + width)
-    right_edge = start + width_if_last
-    overhang = width_if_last - width
+    right_edge = start + stretched_width
     if interval.span.end is none { break }
   }
 
@@ -117,6 +107,22 @@ pub fn fill_panel(content: Content, first: Size, end: Size, scale: Scale, page: 
   Panel { first, edges }
 }
 
+// The fewest columns that the interval at the last of these edges can take. It has to hold its
+// time, and what's left of each label that ends in it. A label only widens the last interval that
+// it's in, and so breaks the scale in one place.
+fn room_needed(interval: Interval, first: Size, edges: [Int]) -> Int {
+  start = edges[edges.size - 1]
+  var room = max(narrowest, interval.time_room)
+  for label in interval.ending {
+    if label.since < first and not label.repeats { continue }
+    written_at = edges[max(label.since - first, 0)]
+    room = max(room, label.room - (start - written_at))
+  }
+
+  room
+}
+
+// An interval is to scale, unless that's less room than it needs, or it's idle.
 fn interval_width(true_width: i128?, needed: Int, page: Page) -> Int {
   wanted = true_width else return needed
   is_idle = wanted > page.idle_width or wanted > page.width
@@ -124,7 +130,8 @@ fn interval_width(true_width: i128?, needed: Int, page: Page) -> Int {
   Int(max(needed, min(wanted, min(limit, page.width))))
 }
 
-pub fn labels_can_fit(intervals: [Interval], page: Page) -> Bool {
+// No time, label or mark is wider than the page.
+pub fn texts_can_fit(intervals: [Interval], page: Page) -> Bool {
   intervals.all(interval => {
     interval.time_room <= page.width and interval.ending.all(label => label.room <= page.width)
   })
@@ -189,12 +196,12 @@ pub spec fn calls_for(room: Int, intervals: [Interval], index: Int) -> Bool {
     or any label: Label { is_on_show(label, intervals, index) and room <= label.room }
 }
 
-// Each label fits before it's replaced, and before the panel ends.
+// Each time and label fits before it's replaced, and before the panel ends.
 spec fn has_room(panel: Panel, intervals: [Interval]) -> Bool {
   count = panel.edges.size - 1
   count >= 1
     and panel.first + count <= intervals.size
-    and replaced_labels_fit(intervals, panel.first, panel.edges)
+    and ended_texts_fit(intervals, panel.first, panel.edges)
     and every label: Label {
       if is_on_show(label, intervals, panel.first + count - 1) {
         fits(label, panel.first, panel.edges[..count], panel.edges[count])
@@ -202,7 +209,8 @@ spec fn has_room(panel: Panel, intervals: [Interval]) -> Bool {
     }
 }
 
-spec fn replaced_labels_fit(intervals: [Interval], first: Size, edges: [Int]) -> Bool {
+// Each interval between these edges has room for its time, and for the labels that end in it.
+spec fn ended_texts_fit(intervals: [Interval], first: Size, edges: [Int]) -> Bool {
   first + edges.size - 1 <= intervals.size and every n in 1..edges.size {
     edges[n - 1] + intervals[first + n - 1].time_room <= edges[n]
       and every label in intervals[first + n - 1].ending {

@@ -1,6 +1,6 @@
 // Chooses a scale for a caller who didn't give one.
 import ./content { Content }
-import ./layout { Page, fill_panel, labels_can_fit }
+import ./layout { Page, fill_panel, texts_can_fit }
 import ./sample { Run }
 import ./scale { Scale, Span }
 
@@ -13,7 +13,7 @@ const round_widths = [1, 2, 3, 4, 5, 6, 8, 10, 12, 16, 20]
 // Tries round scales, and returns the one that best trades width against breaks. There can be
 // hundreds, so in a long picture they're only tried on a sample.
 pub fn best_scale(content: Content, page: Page) -> Scale {
-  require labels_can_fit(content.intervals, page)
+  require texts_can_fit(content.intervals, page)
 
   magnitudes = content.intervals.map(interval => magnitude(interval.span))
   runs = sample.runs(magnitudes)
@@ -50,7 +50,7 @@ fn magnitude(span: Span) -> Int {
 }
 
 fn cost(content: Content, runs: [Run], scale: Scale, page: Page) -> i128 {
-  proved require labels_can_fit(content.intervals, page)
+  proved require texts_can_fit(content.intervals, page)
   proved require every run in runs { run.first + run.weights.size <= content.intervals.size }
 
   var total: i128 = 0
