@@ -18,7 +18,7 @@ pub type Content {
   pub readonly repeated_rooms: List<Size>,
 }
   claim labels_begin_first(@intervals)
-  claim are_new_rooms(@new_rooms, @intervals)
+  claim are_new_rooms(@new_rooms, @intervals, @intervals.size, [])
   claim are_repeated_rooms(@repeated_rooms, @intervals)
 
 pub fn Content.new(take intervals: List<Interval>) -> Content {
@@ -36,14 +36,14 @@ pub fn labels_begin_first(intervals: [Interval]) -> Bool {
 
 fn new_rooms_of(intervals: [Interval]) -> List<Size> {
   proved require labels_begin_first(intervals)
-  claim are_new_rooms(result, intervals)
+  claim are_new_rooms(result, intervals, intervals.size, [])
 
   var rooms = List.filled(intervals.size, Size(0))
   for done, interval in intervals {
-    invariant are_new_rooms_of(rooms, intervals, done, [])
+    invariant are_new_rooms(rooms, intervals, done, [])
 
     for seen, label in interval.ending {
-      invariant are_new_rooms_of(rooms, intervals, done, interval.ending[..seen])
+      invariant are_new_rooms(rooms, intervals, done, interval.ending[..seen])
 
       rooms[label.since] = max(rooms[label.since], label.room)
     }
@@ -91,13 +91,15 @@ pub spec fn is_on_show(label: Label, intervals: [Interval], index: Int) -> Bool 
   label.since <= index and any last in index..intervals.size { intervals[last].ending.has(label) }
 }
 
-pub spec fn are_new_rooms(rooms: [Size], intervals: [Interval]) -> Bool {
+// Each room is that of the widest label that begins there, of those in the first `done` intervals
+// and the ones that are `seen` in the next.
+pub spec fn are_new_rooms(rooms: [Size], intervals: [Interval], done: Int, seen: [Label]) -> Bool {
   rooms.size == intervals.size and every index, room in rooms {
     (every label: Label {
-      if is_on_show(label, intervals, index) and label.since == index { label.room <= room }
+      if is_among(label, intervals, 0, done, seen) and label.since == index { label.room <= room }
     })
       and (room == 0 or any label: Label {
-        is_on_show(label, intervals, index) and label.since == index and label.room == room
+        is_among(label, intervals, 0, done, seen) and label.since == index and label.room == room
       })
   }
 }
@@ -126,17 +128,6 @@ spec fn is_among(
 ) -> Bool {
   others.has(label) or any last in start..end {
     intervals.get(last) is some(interval) and interval.ending.has(label)
-  }
-}
-
-spec fn are_new_rooms_of(rooms: [Size], intervals: [Interval], done: Int, seen: [Label]) -> Bool {
-  rooms.size == intervals.size and every index, room in rooms {
-    (every label: Label {
-      if is_among(label, intervals, 0, done, seen) and label.since == index { label.room <= room }
-    })
-      and (room == 0 or any label: Label {
-        is_among(label, intervals, 0, done, seen) and label.since == index and label.room == room
-      })
   }
 }
 
