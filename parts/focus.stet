@@ -1,7 +1,7 @@
 // Works out which stretches of time are drawn.
 import ./events { Event, Events }
 import ./history { Window, is_in_window }
-import ./lane { Lane }
+import ./lane { Lane, any_changed_between, has_change_between }
 
 pub type Reach = Int where it >= 0
 
@@ -32,7 +32,9 @@ pub fn windows(extent: Window, focus: Focus?, events: Events, lanes: [Lane]) -> 
       and are_windows_of(asked, found, events.in_order[..done], extent, lanes)
 
     next = asked.around(event.at, extent)
-    if found.last() is some(last) and not are_apart(last, next, lanes) {
+
+    // Two windows are only drawn apart if that leaves out a change.
+    if found.last() is some(last) and not any_changed_between(lanes, last.end, next.start) {
       found[found.size - 1].end = next.end
     } else {
       found.push(next)
@@ -40,12 +42,6 @@ pub fn windows(extent: Window, focus: Focus?, events: Events, lanes: [Lane]) -> 
   }
 
   found
-}
-
-// Two windows are only drawn apart if that leaves out a change.
-fn are_apart(earlier: Window, later: Window, lanes: [Lane]) -> Bool {
-  earlier.end < later.start
-    and lanes.any(lane => not lane.history.changes_between(earlier.end, later.start).is_empty())
 }
 
 pub fn is_last_in_window(windows: [Window], time: Int) -> Bool {
@@ -124,9 +120,7 @@ spec fn are_windows_of(
   }
 
   joins_all_idle_time = every n in 1..windows.size {
-    any lane in lanes {
-      any change in lane.history.changes { windows[n - 1].end < change.at < windows[n].start }
-    }
+    has_change_between(lanes, windows[n - 1].end, windows[n].start)
   }
 
   covers_events and has_true_ends and joins_only_idle_time and joins_all_idle_time

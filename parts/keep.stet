@@ -1,6 +1,6 @@
 // Chooses which of the panels that were laid out are written.
 import ./events { Event, Events }
-import ./lane { Lane }
+import ./lane { Lane, any_changed_between, has_change_between }
 import ./ruler { Slot, extent }
 import ./scale { Positive }
 import ./slots { has_slot, is_in_time_order }
@@ -42,8 +42,11 @@ pub fn kept_panels(
     if index < first_of_last and not slots.any(slot => events.has_time(slot.time)) { continue }
 
     // Only a count of changes can tell a reader that the ruler skips some panels.
-    if 0 < next < index and not has_change_between(panels[next - 1], slots, lanes) {
-      kept.extend(panels[next..index])
+    if 0 < next < index {
+      last_time = extent(panels[next - 1]).end
+      if not any_changed_between(lanes, last_time, slots[0].time) {
+        kept.extend(panels[next..index])
+      }
     }
 
     kept.push(slots)
@@ -51,14 +54,6 @@ pub fn kept_panels(
   }
 
   kept
-}
-
-fn has_change_between(earlier: [Slot], later: [Slot], lanes: [Lane]) -> Bool {
-  claim result == changes_between(earlier, later, lanes)
-
-  lanes.any(lane => {
-    not lane.history.changes_between(extent(earlier).end, extent(later).start).is_empty()
-  })
 }
 
 pub spec fn are_kept(
@@ -89,7 +84,7 @@ spec fn may_be_kept(
       above < p < below
         and is_needed(panels, above, last_panels, events)
         and is_needed(panels, below, last_panels, events)
-        and not changes_between(earlier, later, lanes)
+        and not skips_a_change(earlier, later, lanes)
     }
   }
 }
@@ -106,15 +101,14 @@ spec fn is_needed(panels: [List<Slot>], p: Int, last_panels: Int?, events: [Even
 // Each kept panel is followed by the one that was laid out after it, or else a change lies between.
 pub spec fn marks_each_skip(kept: [List<Slot>], panels: [List<Slot>], lanes: [Lane]) -> Bool {
   every k in 1..kept.size {
-    changes_between(kept[k - 1], kept[k], lanes)
+    skips_a_change(kept[k - 1], kept[k], lanes)
       or any p in 1..panels.size { panels[p - 1] == kept[k - 1] and panels[p] == kept[k] }
   }
 }
 
-pub spec fn changes_between(earlier: [Slot], later: [Slot], lanes: [Lane]) -> Bool {
-  earlier.size > 0 and later.size > 0 and any lane in lanes {
-    any change in lane.history.changes {
-      earlier[earlier.size - 1].time < change.at < later[0].time
-    }
-  }
+// Some track changed after the earlier panel's last tick, and before the later one's first.
+pub spec fn skips_a_change(earlier: [Slot], later: [Slot], lanes: [Lane]) -> Bool {
+  earlier.size > 0
+    and later.size > 0
+    and has_change_between(lanes, earlier[earlier.size - 1].time, later[0].time)
 }
