@@ -127,8 +127,10 @@ fn Chart.add_legend(self, edit picture: Text) {
   claim (old picture).bytes.is_prefix_of(picture.bytes)
 
   fits = Set.of(@plan.kept.flat_map(slots => slots.map(slot => slot.fit)))
-  has_unknown =
-    @plan.lanes.any(lane => @plan.kept.any(slots => draws_shade(lane.history, ruler.extent(slots))))
+  has_unknown = @plan.lanes.any(lane => {
+    @plan.kept.any(slots => draws_shade(lane.history, ruler.time_covered(slots)))
+  })
+
   unit = printable(@options.unit)
   legend = Legend { scale: @plan.scale, unit, origin: @options.origin, fits, has_unknown }
   entries = legend.entries(@options.charset)

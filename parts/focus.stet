@@ -8,7 +8,7 @@ pub type Reach = Int where it >= 0
 // Only the time from this long before each event to this long after it is drawn.
 pub data Focus { before: Reach, after: Reach }
 
-// The sums may not fit in an Int until they're cut to the extent.
+// The sums may not fit in an Int until they're limited to the extent.
 fn Focus.around(self, time: Int, extent: Window) -> Window {
   Window {
     start: Int(max(i128(time) - @before, extent.start)),

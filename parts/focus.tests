@@ -27,7 +27,7 @@ test "with no focus or no events, everything is drawn" {
   expect found([], near, [50]) == [(0, 100)]
 }
 
-test "each event has a window, which is cut to the picture" {
+test "each event has a window, which goes no further than the picture" {
   expect found([98, 2, 50], near, [30, 70]) == [(0, 12), (45, 60), (93, 100)]
 }
 

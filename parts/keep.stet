@@ -1,7 +1,7 @@
 // Chooses which of the panels that were laid out are written.
 import ./events { Event, Events }
 import ./lane { Lane, any_changed_between, has_change_between }
-import ./ruler { Slot, extent }
+import ./ruler { Slot, time_covered }
 import ./scale { Positive }
 import ./slots { has_slot, is_in_time_order }
 
@@ -43,7 +43,7 @@ pub fn kept_panels(
 
     // Only a count of changes can tell a reader that the ruler skips some panels.
     if 0 < next < index {
-      last_time = extent(panels[next - 1]).end
+      last_time = time_covered(panels[next - 1]).end
       if not any_changed_between(lanes, last_time, slots[0].time) {
         kept.extend(panels[next..index])
       }

@@ -172,8 +172,8 @@ pub spec fn compresses_idle_time(
   }
 }
 
-// An idle interval takes at most two columns more than its widest label, but is never cut to fewer
-// than four. No other interval is cut at all.
+// An idle interval takes at most two columns more than its widest label, but is never compressed to
+// fewer than four. No other interval is compressed at all.
 pub spec fn is_fair_width(
   width: Int,
   intervals: [Interval],

@@ -68,7 +68,7 @@ pub fn Plan.of(tracks: [Track], options: Options) -> Plan? {
   claim if result is some(plan) { is_permutation(plan.events.in_order, options.events) }
 
   // The unfocused picture runs from the earliest record or event to the latest, even if nothing
-  // changed then. The windows are cut from that.
+  // changed then. The windows lie inside that extent.
   claim if result is some(plan) {
     any extent: Window {
       times.is_extent(extent, tracks, options.events)
@@ -86,7 +86,7 @@ pub fn Plan.of(tracks: [Track], options: Options) -> Plan? {
     }
   }
 
-  // No other repeat does. So polling can't cut an idle stretch into pieces.
+  // No other repeat does. So polling can't break up an idle stretch.
   claim if result is some(plan) {
     every time: Int {
       if has_slot(plan.panels, time) {

@@ -23,11 +23,11 @@ pub fn slots(panel: Panel, moments: [Int], intervals: [Interval], scale: Scale) 
 }
 
 // The time from a panel's first tick to its last.
-pub fn extent(slots: [Slot]) -> Window {
+pub fn time_covered(slots: [Slot]) -> Window {
   Window { start: slots[0].time, end: slots[slots.size - 1].time }
 }
 
-// What a stroke looks like in one of a slot's columns. The gap mark cuts it if time is compressed.
+// What a stroke looks like in one of a slot's columns. A compressed slot has the gap mark in one.
 pub fn Slot.glyph_at(self, column: Int, stroke: Glyph) -> Glyph {
   if @fit == :compressed and column == max(@start + 1, @end - 2) { :gap } else { stroke }
 }

@@ -19,8 +19,7 @@ fn Line.with_marks(self) -> Text {
   if @is_cut { text + "\\" } else { text }
 }
 
-// Puts as many words on each line as fit. A word that no line can hold begins a new one, and is
-// cut.
+// Puts as many words on each line as fit. A word that no line can hold is cut, from a new line.
 fn break_at_spaces(text: Str, width: Int) -> List<Line> {
   var lines = List<Line>(), line = Line {}
   for index, word in text.split(' ').list() {

@@ -17,12 +17,12 @@ fn timed(tracks: [Track], options: Options) -> (Text, Duration) {
 fn last_panels_are_prompt(tracks: [Track], everything: Options, whole_time: Duration) -> Bool {
   limited = Options { ..everything, last_panels: 2 }
   for _ in 0..3 {
-    (picture, cut_time) = timed(tracks, limited)
-    Console.print("{cut_time} for the last panels, and {whole_time} for everything")
+    (picture, last_time) = timed(tracks, limited)
+    Console.print("{last_time} for the last panels, and {whole_time} for everything")
 
     // The event's panel is kept as well as the last two.
     if picture.count("\ntime ") != 3 or picture.count("Not shown:") != 2 { return false }
-    if cut_time <= whole_time { return true }
+    if last_time <= whole_time { return true }
   }
 
   false

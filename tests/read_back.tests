@@ -214,7 +214,7 @@ fn check_trace(panel: Panel, rows: [List<Char>], track: Track, first_time: Int) 
       label_end = tick + 1 + check_label(panel, lower[tick + 1..], label)
     }
 
-    // The gap mark cuts every stroke but a label, and leaves the value on show after it.
+    // The gap mark interrupts every stroke but a label, and leaves the value on show after it.
     end = tick + max(panel.stretch(n).char_count(), 2)
     expect panel.rows[1][end - 1] != '≈'
     for column in (if has_edge { tick + 1 } else { tick })..end {
@@ -301,7 +301,7 @@ fn check_not_shown(paragraph: Str, tracks: [Track], after: i128, before: i128, o
 }
 
 // Returns a panel's text, and that of any paragraph that follows it after a blank line.
-fn cut_not_shown(section: Str) -> (Str, Str) {
+fn split_not_shown(section: Str) -> (Str, Str) {
   (panel, rest) = section.cut_text("\nNot shown:")
   expect rest is none or panel.ends_with("\n")
   (panel, section[panel.size..])
@@ -309,7 +309,7 @@ fn cut_not_shown(section: Str) -> (Str, Str) {
 
 // Returns the panels' text and the legend's. Of the lines that follow a blank one, only the legend
 // starts with a number or a mark.
-fn cut_legend(picture: Str) -> (Str, Str) {
+fn split_legend(picture: Str) -> (Str, Str) {
   last = (picture.split_text("\n\n").list().last() else "").trim_prefix("\n")
   has_legend = last.char_list().first() is some('0'..='9' | '·' | '≈' | '░')
   if has_legend { (picture.trim_suffix(last), last) } else { (picture, "") }
@@ -429,9 +429,9 @@ fn check_name(panel: Panel, first_row: Int, name: Str) -> Int {
 fn check_picture(tracks: [Track], options: Options) {
   picture = draw(tracks, options)
   expect picture.lines().all(line => unicode.display_width(line) <= options.width)
-  (drawn, legend) = cut_legend(picture)
+  (drawn, legend) = split_legend(picture)
   sections = "\n{drawn}".split_text("\ntime ").list()
-  panels = sections[1..].map(text => read_panel("time {cut_not_shown(text).0}", options))
+  panels = sections[1..].map(text => read_panel("time {split_not_shown(text).0}", options))
 
   windows = expected_windows(tracks, options)
   expect panels.flat_map(panel => copy panel.times) == windows.flatten()
@@ -455,7 +455,7 @@ fn check_picture(tracks: [Track], options: Options) {
 
     last = panel.times[panel.times.size - 1]
     next = panels.get(p + 1).map(later => i128(later.times[0])) else far
-    check_not_shown(cut_not_shown(sections[p + 1]).1, tracks, last, next, options.origin)
+    check_not_shown(split_not_shown(sections[p + 1]).1, tracks, last, next, options.origin)
   }
 
   // A picture of single moments has no scale.
@@ -492,7 +492,7 @@ fn expected_kept(panels: [List<Int>], limit: Int, changes: [Int], events: [Event
 fn check_last_panels(tracks: [Track], options: Options, limit: Int) {
   whole = draw(tracks, options)
   picture = draw(tracks, Options { ..options, last_panels: limit })
-  (whole_drawn, whole_legend) = cut_legend(whole)
+  (whole_drawn, whole_legend) = split_legend(whole)
   texts = "\n{whole_drawn}".split_text("\ntime ").list()[1..].map(text => panel_text(text))
   if texts.size <= limit {
     expect picture == whole
@@ -502,7 +502,7 @@ fn check_last_panels(tracks: [Track], options: Options, limit: Int) {
   panels = texts.map(text => read_panel(text, options))
   times = panels.map(panel => copy panel.times)
   kept = expected_kept(times, limit, tracks.flat_map(change_times), options.events)
-  (drawn, legend) = cut_legend(picture)
+  (drawn, legend) = split_legend(picture)
   sections = "\n{drawn}".split_text("\ntime ").list()
   expect sections[1..].map(text => panel_text(text)) == kept.map(p => copy texts[p])
   expect options.events.all(event => kept.any(p => times[p].has(event.at)))
@@ -510,7 +510,7 @@ fn check_last_panels(tracks: [Track], options: Options, limit: Int) {
   far = i128(u64.max_value())
   check_not_shown(sections[0], tracks, -far, times[kept[0]][0], options.origin)
   for n, p in kept {
-    paragraph = cut_not_shown(sections[n + 1]).1
+    paragraph = split_not_shown(sections[n + 1]).1
     next = kept.get(n + 1).map(later => i128(times[later][0])) else far
     check_not_shown(paragraph, tracks, times[p][times[p].size - 1], next, options.origin)
     if kept.get(n + 1) is some(later) and later > p + 1 { expect not paragraph.is_empty() }
@@ -522,7 +522,7 @@ fn check_last_panels(tracks: [Track], options: Options, limit: Int) {
 }
 
 // A panel and its notes, without the blank lines that follow them.
-fn panel_text(section: Str) -> Text { "time {cut_not_shown(section).0.trim_end()}\n" }
+fn panel_text(section: Str) -> Text { "time {split_not_shown(section).0.trim_end()}\n" }
 
 test "a picture says what was recorded" (
   records: List<Record>,
