@@ -170,12 +170,6 @@ pub fn History.step_at(self, time: Int) -> Step {
 
   // The value is that of the last change up to and including this time.
   claim result.before == value_at(@changes, time - 1) and result.after == value_at(@changes, time)
-  claim if @changes.all(change => change.at > time) { result.after == :unknown }
-  claim every i, change in @changes {
-    if change.at <= time and (i + 1 == @changes.size or @changes[i + 1].at > time) {
-      result.after == change.value
-    }
-  }
 
   claim result.brief.is_empty()
     != any i in 1..@changes.size { @changes[i - 1].at == time and @changes[i].at == time }

@@ -29,7 +29,7 @@ pub fn time_covered(slots: [Slot]) -> Window {
 
 // What a stroke looks like in one of a slot's columns. A compressed slot has the gap mark in one.
 pub fn Slot.glyph_at(self, column: Int, stroke: Glyph) -> Glyph {
-  if @fit == :compressed and column == max(@start + 1, @end - 2) { :gap } else { stroke }
+  if @fit == :compressed and column == @end - 2 { :gap } else { stroke }
 }
 
 pub fn time_label(time: Int, origin: Int) -> Text { (i128(time) - origin).text() }

@@ -12,8 +12,8 @@ expect draw_times(every_fit, origin: 105) == "-5   0   1     795"
 expect draw_line(every_fit, :unicode).text == "┬────┬···┬───≈─┬"
 expect draw_line(every_fit, :ascii).text == "+----+...+---~-+"
 
-// Even the narrowest gap has its mark.
-expect draw_line([Slot { time: 0, start: 0, end: 2, fit: :compressed }], :unicode).text == "┬≈"
+// The narrowest gap has four columns, with some ruler on each side of its mark.
+expect draw_line([Slot { time: 0, start: 0, end: 4, fit: :compressed }], :unicode).text == "┬─≈─"
 
 expect time_room(Int.min_value(), origin: Int.max_value()) == 22
 
