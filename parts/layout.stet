@@ -111,6 +111,16 @@ pub fn fill_panel(content: Content, first: Size, end: Size, scale: Scale, page: 
 // time, and what's left of each label that ends in it. A label only widens the last interval that
 // it's in, and so breaks the scale in one place.
 fn room_needed(interval: Interval, first: Size, edges: [Int]) -> Int {
+  proved require edges.size > 0
+
+  spec least = max(narrowest, interval.time_room)
+  spec last_edge = edges[edges.size - 1]
+
+  claim result >= least
+  claim every label in interval.ending { fits(label, first, edges, last_edge + result) }
+  claim result == least
+    or any label in interval.ending { not fits(label, first, edges, last_edge + result - 1) }
+
   start = edges[edges.size - 1]
   var room = max(narrowest, interval.time_room)
   for label in interval.ending {

@@ -40,11 +40,21 @@ fn intervals_between(moments: [Int], windows: [Window], texts: Texts) -> List<In
   })
 
   for lane in texts.lanes {
+    invariant asks_only_for_texts(intervals, moments, texts)
+
     changes = lane.history.changes
     var next: Size = 0
     for n, change in changes {
+      invariant asks_only_for_texts(intervals, moments, texts)
+
       if change.value is not :state(_) { continue }
       showing = Showing { start: change.at, end: changes.get(n + 1)?.at, repeats: true }
+
+      // The state is the track's value for all that time.
+      prove every time in moments {
+        if showing.has(time) { value_at(changes, time) == change.value }
+      }
+
       next = place(edit intervals, moments, showing, next, () => texts.pen.label_room(change.value))
     }
   }
@@ -52,7 +62,17 @@ fn intervals_between(moments: [Int], windows: [Window], texts: Texts) -> List<In
   events = texts.events
   var next: Size = 0
   for n, event in events.in_order {
+    invariant asks_only_for_texts(intervals, moments, texts)
+
     showing = Showing { start: event.at, end: events.in_order.get(n + 1)?.at, repeats: false }
+
+    // The mark is the latest for all that time.
+    prove every time in moments {
+      if showing.has(time) {
+        is_mark_room(numbers_of(events.in_order, event.at).size + 2, time, events.in_order)
+      }
+    }
+
     next = place(edit intervals, moments, showing, next, () => events.mark_room(event.at))
   }
 
@@ -89,6 +109,10 @@ fn index_from(moments: [Int], start: Int?, guess: Int) -> Size {
 }
 
 fn elapsed(start: Int, time: Int) -> u64 { u64(i128(time) - start) }
+
+spec fn Showing.has(self, time: Int) -> Bool {
+  @start <= time and if @end is some(end) { time < end }
+}
 
 // Each interval runs from its moment to the next, unless its window ends there.
 pub spec fn has_spans_of(intervals: [Interval], moments: [Int], windows: [Window]) -> Bool {
