@@ -40,8 +40,6 @@ fn new_rooms_of(intervals: [Interval]) -> List<Size> {
 
   var rooms = List.filled(intervals.size, Size(0))
   for done, interval in intervals {
-    invariant are_new_rooms(rooms, intervals, done, [])
-
     for seen, label in interval.ending {
       invariant are_new_rooms(rooms, intervals, done, interval.ending[..seen])
 

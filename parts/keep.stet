@@ -36,6 +36,7 @@ pub fn kept_panels(
       if kept.has(seen) { may_be_kept(panels, p, last_panels, events.in_order, lanes) }
     }
 
+    // A limit that covers every panel leaves none out.
     invariant if first_of_last <= 0 { next == index and kept == panels[..index] }
 
     // Every event is pointed at, however early it is.

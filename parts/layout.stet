@@ -32,7 +32,7 @@ pub fn lay_out(content: Content, scale: Scale, page: Page) -> List<Panel> {
   }
 
   claim every panel in result { is_in_order(panel, page) and has_room(panel, intervals) }
-  claim every panel in result { compresses_idle_time(panel, intervals, scale, page) }
+  claim every panel in result { has_fair_widths(panel, intervals, scale, page) }
   claim every panel in result { stops_at_open_end(panel, intervals) }
   claim terminates
 
@@ -58,7 +58,7 @@ pub fn fill_panel(content: Content, first: Size, end: Size, scale: Scale, page: 
   claim result.first == first and first + result.edges.size - 1 <= end
   claim is_in_order(result, page)
   claim has_room(result, intervals)
-  claim compresses_idle_time(result, intervals, scale, page)
+  claim has_fair_widths(result, intervals, scale, page)
   claim stops_at_open_end(result, intervals)
 
   // A label can run past its interval's end, but not past its panel's. So the panel's last interval
@@ -84,7 +84,7 @@ pub fn fill_panel(content: Content, first: Size, end: Size, scale: Scale, page: 
       is_on_show(label, intervals, index) and not fits(label, first, edges, right_edge - 1)
     }
 
-    invariant compresses_idle_time(Panel { first, edges }, intervals, scale, page)
+    invariant has_fair_widths(Panel { first, edges }, intervals, scale, page)
 
     // The latest interval has a fair width whether it turns out to end the panel or not.
     invariant index == first
@@ -171,12 +171,7 @@ pub spec fn stops_at_open_end(panel: Panel, intervals: [Interval]) -> Bool {
   }
 }
 
-pub spec fn compresses_idle_time(
-  panel: Panel,
-  intervals: [Interval],
-  scale: Scale,
-  page: Page,
-) -> Bool {
+pub spec fn has_fair_widths(panel: Panel, intervals: [Interval], scale: Scale, page: Page) -> Bool {
   panel.first + panel.edges.size - 1 <= intervals.size and every n in 1..panel.edges.size {
     is_fair_width(panel.edges[n] - panel.edges[n - 1], intervals, panel.first + n - 1, scale, page)
   }

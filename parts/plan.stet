@@ -121,12 +121,17 @@ pub fn Plan.of(tracks: [Track], options: Options) -> Plan? {
   bounds = times.bounds(tracks)
   event_times = options.events.map(event => event.at)
   extent = try times.extent_of(bounds, event_times)
+
+  // `is_extent` is opaque, and needs just the lines above, so it's proved before the rest is known.
   prove times.is_extent(extent, tracks, options.events)
+
   windows = focus.windows(extent, options.focus, events, lanes)
   moments = times.moments(lanes, windows, times.landmarks(windows, bounds, event_times))
+
   margin = Margin(lanes, options)
   width = options.width - margin.name_width - margin.level_width
   pen = Pen { charset: options.charset, start: extent.start, width }
+
   texts = Texts { lanes, events, pen, origin: options.origin }
   content = rooms.content_of(moments, windows, texts)
   page = Page { width, idle_width: options.idle_width }

@@ -62,8 +62,6 @@ fn intervals_between(moments: [Int], windows: [Window], texts: Texts) -> List<In
   events = texts.events
   var next: Size = 0
   for n, event in events.in_order {
-    invariant asks_only_for_texts(intervals, moments, texts)
-
     showing = Showing { start: event.at, end: events.in_order.get(n + 1)?.at, repeats: false }
 
     // The mark is the latest for all that time.

@@ -43,10 +43,12 @@ pub fn arrange(
   laid_out = layout.lay_out(content, scale, page)
   panels = laid_out.map(panel => ruler.slots(panel, moments, content.intervals, scale))
 
+  // The slots have the columns of their intervals, so they fill the panel as those do.
   prove every p, slots in panels { is_panel(slots, page.width) } by {
     slots_fill_panel(slots, laid_out[p], moments, content.intervals, scale, page)
   }
 
+  // A window's last interval is open-ended, and so ends its panel.
   prove every p, slots in panels { is_in_one_window(slots, windows) } by {
     panel_stays_in_window(slots, laid_out[p].first, moments, windows)
   }
@@ -125,13 +127,13 @@ pub spec fn has_true_fits(panels: [List<Slot>], windows: [Window], scale: Scale)
 }
 
 // A slot is idle if it would take more than `idle_width` columns, and then it's at most two columns
-// wider than the room that's needed at its time. No other slot is compressed.
+// wider than some room that `needs_room(room, time)` allows. No other slot is compressed.
 pub spec fn compresses_idle_time(
   panels: [List<Slot>],
   windows: [Window],
   scale: Scale,
   idle_width: Int,
-  is_needed: fn(Int, Int) -> Bool,
+  needs_room: fn(Int, Int) -> Bool,
 ) -> Bool {
   zero = panels.first()?.first()?.time else return false
   every p, slots in panels {
@@ -141,7 +143,7 @@ pub spec fn compresses_idle_time(
         true_width = scale.columns_between(slot.time - zero, next - zero)
         (slot.fit == :compressed) == (width < true_width)
           and if true_width > idle_width {
-            is_needed(width - 2, slot.time)
+            needs_room(width - 2, slot.time)
           } else {
             width >= true_width
           }

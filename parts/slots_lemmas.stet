@@ -10,8 +10,7 @@ proof fn slots_fill_panel(
   page: Page,
 ) {
   require ruler.are_slots_of(slots, panel, moments, intervals, scale)
-  require layout.is_in_order(panel, page)
-    and layout.compresses_idle_time(panel, intervals, scale, page)
+  require layout.is_in_order(panel, page) and layout.has_fair_widths(panel, intervals, scale, page)
   require layout.stops_at_open_end(panel, intervals)
   claim is_panel(slots, page.width)
 

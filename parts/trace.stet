@@ -71,6 +71,7 @@ pub fn Pen.draw(self, history: History, slots: [Slot], tier: Tier) -> Strip {
       row.put(slot.glyph_at(column, level))
     }
 
+    // The row only grows, so it still shows the earlier slots.
     prove before.is_prefix_of(row.cells)
     prove @shows(row.cells, history, slot, tier)
   }
