@@ -271,7 +271,7 @@ test "a link that drops many times at one moment is drawn promptly" {
   expect not picture.contains("░")
 }
 
-test "so is one that goes round three values, and they're all listed" {
+test "a burst that goes round three values is drawn promptly, and they're all listed" {
   var link = Track("link")
   for _ in 0..100_000 {
     for value in [Value.unknown, Value.on, Value.off] { link.record(0, value) }

@@ -19,7 +19,7 @@ fn check_sample(kinds: [Int]) {
   }
 }
 
-test "a longer one's sample is smaller, and gives each kind its share of the weight" (
+test "a long picture's sample is smaller, and gives each kind its share of the weight" (
   cycle: [Kind; 7],
   rare: List<(u16, Kind)>,
   extra: u8,
@@ -29,7 +29,7 @@ test "a longer one's sample is smaller, and gives each kind its share of the wei
   check_sample(kinds)
 }
 
-test "so it does if the rare kinds are side by side, and their runs overlap" {
+test "rare kinds get their share of the weight even if their runs overlap" {
   var kinds = List.filled(10_001, 0)
   for n, place in [10, 22, 8, 1, 3, 4, 0, 9, 11, 5, 7, 6] { kinds[place] = n + 1 }
   check_sample(kinds)

@@ -58,7 +58,7 @@ const joiners: List<Text> = [
   " ",
 ]
 
-test "so does every short run of characters that join" {
+test "every short run of joining characters is wrapped to fit, and loses only spaces" {
   var texts: List<Text> = [""]
   for _ in 0..4 {
     texts = texts.flat_map(text => joiners.map(joiner => text + joiner))
@@ -69,7 +69,10 @@ test "so does every short run of characters that join" {
   }
 }
 
-test "and so do long runs of them" (runs: List<(u8, Narrow)>, width: Narrow) {
+test "long runs of joining characters are wrapped to fit, and lose only spaces" (
+  runs: List<(u8, Narrow)>,
+  width: Narrow,
+) {
   parts = runs.map(((pick, count)) => joiners[Int(pick) % joiners.size].repeat(count - 2))
   check_wrap(parts.join(""), width)
 }

@@ -89,13 +89,13 @@ test "up to 10,000 moments, no round scale is better than the one that's chosen"
   expect chosen == least
 }
 
-test "nor is any at just 10,000" {
+test "at just 10,000 moments, no round scale is better than the one that's chosen" {
   phases = [Phase { share: 1, period: 200 }, Phase { share: 1, period: 250 }]
   (chosen, least) = chosen_and_least(content_in(phases, 10_000, each(1, 2, 3)), usual)
   expect chosen == least
 }
 
-test "beyond that, none is better by a twentieth, wherever the picture's busy stretches are" (
+test "beyond 10,000 moments, no round scale is better by a twentieth, wherever it's busy" (
   phases: [Phase; 3],
   seed: u64,
 ) {
@@ -111,7 +111,7 @@ test "a long picture's scale suits most of it, and not a part that comes at regu
   expect best_scale(content, usual) == best_scale(content_with(8, n => [1, 3, 3, 3][n % 4]), usual)
 }
 
-test "one huge gap among many small ones doesn't lead to an enormous picture either" {
+test "one huge gap among many small ones doesn't lead to an enormous picture" {
   endless = Page { width: Int.max_value(), idle_width: Int.max_value() }
   place = each(0, 31_415, 49_998)
   content = content_with(50_000, n => if n == place { 1_000_000_000_000 } else { 1 })

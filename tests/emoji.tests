@@ -108,7 +108,7 @@ fn caption_of(text: Str) -> Text {
     else panic("no note")
 }
 
-test "so does every short run of those characters" {
+test "every short run of joining characters lines up, whether or not a terminal joins them" {
   var texts: List<Text> = [""]
   for _ in 0..4 {
     texts = texts.flat_map(text => parts.map(part => text + part))
@@ -117,7 +117,7 @@ test "so does every short run of those characters" {
   for text in texts { check_lines_up(caption_of(text)) }
 }
 
-test "and so does every emoji, with whatever can be joined to it" {
+test "every emoji lines up, with whatever can be joined to it" {
   ranges = unicode.property_ranges("Emoji") else panic("no emoji")
   for range in ranges.chunks(2) {
     for code in range[0]..=range[1] {

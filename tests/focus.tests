@@ -1,5 +1,6 @@
 // A focus draws only the time around the events, and counts the changes that it leaves out.
 import timelines { Event, Focus, Options, Scale, Track, Value, draw }
+import ./support/inputs { Probe, Record, events_of, tracks_of }
 
 const one_to_one = Scale { columns: 1, time: 1 }
 
@@ -8,7 +9,7 @@ fn around(times: [Int], before: Int, after: Int) -> Options {
   Options { scale: one_to_one, events, focus: Focus { before, after } }
 }
 
-test "three seconds of a ten-minute test" {
+test "a focus draws four seconds of a ten-minute test, and counts the rest" {
   var heartbeat = Track("heartbeat")
   for time in 0..600_000 by 1000 {
     heartbeat.record(time, :on)
@@ -133,6 +134,19 @@ test "a focus that takes in everything, or has no events, changes nothing" {
   widest = Options { ..around([15], Int.max_value(), Int.max_value()), scale: none }
   expect draw([job()], widest) == draw([job()], Options { ..widest, focus: none })
   expect draw([job()], Options { focus: Focus { before: 5, after: 5 } }) == draw([job()])
+}
+
+test "no records are drawn differently under a focus that takes in everything, or has no events" (
+  records: List<Record>,
+  probes: List<Probe>,
+  focus: Focus,
+) {
+  tracks = tracks_of(records.filter(record => record.era is not :dawn | :dusk))
+  expect draw(tracks, Options { focus }) == draw(tracks)
+
+  events = events_of(probes.filter(probe => probe.era is not :dawn | :dusk))
+  everything = Focus { before: Int.max_value(), after: Int.max_value() }
+  expect draw(tracks, Options { events, focus: everything }) == draw(tracks, Options { events })
 }
 
 test "a window stops at an event that's after the last record" {

@@ -29,7 +29,7 @@ test "the last panel is kept, and the changes before it are counted" {
     """
 }
 
-test "the last two have no paragraph between them" {
+test "the last two panels have no paragraph between them" {
   expect draw(link_and_job(), Options { ..narrow, last_panels: 2 }) == """
     Not shown: link 3 changes from 0 to 20;
     job 2 changes from 0 to 20
@@ -135,7 +135,7 @@ test "the legend lists only what's in the kept panels" {
     """
 }
 
-test "where nothing changed, there's no paragraph" {
+test "panels that are left out get no paragraph if nothing changed in them" {
   tracks = [Track("a", [(0, :unknown), (20, :on), (40, :off)])]
   expect draw(tracks, Options { ..narrow, last_panels: 1 }) == """
     ms     20                  40
@@ -148,7 +148,7 @@ test "where nothing changed, there's no paragraph" {
     """
 }
 
-test "the end of a ten-minute test" {
+test "the last two panels of a ten-minute test are kept, and the rest are counted" {
   var heartbeat = Track("heartbeat")
   for time in 0..600_000 by 1000 {
     heartbeat.record(time, :on)
