@@ -1,6 +1,5 @@
 import unicode
-
-const one_to_one = Scale { columns: 1, time: 1 }
+import ./tests/support/samples { one_to_one }
 
 test "tracks are drawn under one ruler" {
   tracks = [

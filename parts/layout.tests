@@ -1,6 +1,6 @@
 import ./scale { Span }
+import ../tests/support/samples { one_to_one }
 
-const one_to_one = Scale { columns: 1, time: 1 }
 const page = Page { width: 20, idle_width: 10 }
 
 fn intervals_at(times: [u64]) -> List<Interval> {

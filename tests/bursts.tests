@@ -1,5 +1,6 @@
 // A note lists the values that lasted no time, and gives a pair that keeps coming back just once.
 import timelines { Event, Focus, Options, Track, Value, draw }
+import ./support/inputs { PageWidth }
 
 // Records on, off, on and so on.
 fn flap(edit track: Track, time: Int, count: Int) {
@@ -108,8 +109,6 @@ fn names_and_note(bursts: [Burst], width: Int) -> (List<Text>, Text) {
   note = draw([track], Options { width }).cut_text("* f at 0: ").1 else panic("no note")
   (names, note.cut_text("\n\n").0.lines().join(" "))
 }
-
-type PageWidth = Int where 40 <= it <= 100
 
 test "any burst can be read back from its note, which counts every pair that it can" (
   bursts: List<Burst>,

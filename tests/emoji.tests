@@ -1,9 +1,8 @@
 // Terminals disagree about how wide an emoji of several characters is, so a picture has none, apart
 // from flags.
-import timelines { Event, Options, Scale, Track, Value, draw }
+import timelines { Event, Options, Track, Value, draw }
 import unicode
-
-const one_to_one = Scale { columns: 1, time: 1 }
+import ./support/samples { one_to_one }
 
 test "signs that ask to be drawn as emoji don't push a change out of its column" {
   ok = Value.state("\u{2714}\u{fe0f} ok")

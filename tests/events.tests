@@ -1,7 +1,6 @@
 // Events point at the times that matter, such as when a test failed.
-import timelines { Event, Options, Scale, Track, draw }
-
-const one_to_one = Scale { columns: 1, time: 1 }
+import timelines { Event, Options, Track, draw }
+import ./support/samples { one_to_one }
 
 test "events are numbered in time order, and have a column but no edge" {
   link = Track("link", [(0, :off), (10, :on), (20, :off)])

@@ -1,8 +1,7 @@
 // A focus draws only the time around the events, and counts the changes that it leaves out.
-import timelines { Event, Focus, Options, Scale, Track, Value, draw }
+import timelines { Event, Focus, Options, Track, Value, draw }
 import ./support/inputs { Probe, Record, events_of, tracks_of }
-
-const one_to_one = Scale { columns: 1, time: 1 }
+import ./support/samples { heartbeat_and_db, one_to_one }
 
 fn around(times: [Int], before: Int, after: Int) -> Options {
   events = times.map(time => Event(time, "probe"))
@@ -10,18 +9,11 @@ fn around(times: [Int], before: Int, after: Int) -> Options {
 }
 
 test "a focus draws four seconds of a ten-minute test, and counts the rest" {
-  var heartbeat = Track("heartbeat")
-  for time in 0..600_000 by 1000 {
-    heartbeat.record(time, :on)
-    heartbeat.record(time + 5, :off)
-  }
-
-  db = Track("db", [(0, :state("up")), (431_200, :state("failover")), (433_900, :state("up"))])
   request =
     Track("request", [(0, :state("ok")), (431_250, :state("timeout")), (434_000, :state("ok"))])
   events = [Event(431_250, "request timed out")]
   options = Options { width: 120, events, focus: Focus { before: 1000, after: 3000 } }
-  expect draw([heartbeat, db, request], options).lines().map(outline) == [
+  expect draw(heartbeat_and_db() + [request], options).lines().map(outline) == [
     "Not shown: heartbeat 862 changes from 0 to 430005; db 1 change at 0; request 1 change at 0",
     "",
     "time 430250 431000 431005 431200 431250 432000 432005 433000 433005 433900 434000 434005 434250",

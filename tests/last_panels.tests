@@ -1,9 +1,10 @@
 // Only the last few panels are kept, and the changes in the others are counted.
 import sim
 import tasks
-import timelines { Event, Focus, Options, Positive, Scale, Track, Value, draw }
+import timelines { Event, Focus, Options, Positive, Track, Value, draw }
+import ./support/samples { heartbeat_and_db, one_to_one }
 
-const narrow = Options { width: 40, unit: "ms", scale: Scale { columns: 1, time: 1 } }
+const narrow = Options { width: 40, unit: "ms", scale: one_to_one }
 
 // On the narrow page, these take three panels, which begin at 0, 30 and 60.
 fn link_and_job() -> List<Track> {
@@ -149,18 +150,12 @@ test "panels that are left out get no paragraph if nothing changed in them" {
 }
 
 test "the last two panels of a ten-minute test are kept, and the rest are counted" {
-  var heartbeat = Track("heartbeat")
-  for time in 0..600_000 by 1000 {
-    heartbeat.record(time, :on)
-    heartbeat.record(time + 5, :off)
-  }
-
-  db = Track("db", [(0, :state("up")), (431_200, :state("failover")), (433_900, :state("up"))])
-  whole = draw([heartbeat, db], Options { unit: "ms" }).split_text("\n\n").list().map(p => copy p)
+  tracks = heartbeat_and_db()
+  whole = draw(tracks, Options { unit: "ms" }).split_text("\n\n").list().map(p => copy p)
   panels = whole[..whole.size - 1]
   expect panels.size == 168
   expect panels[166..].map(panel => copy panel.words().list()[1]) == ["594000", "597005"]
-  expect draw([heartbeat, db], Options { unit: "ms", last_panels: 2 }) == """
+  expect draw(tracks, Options { unit: "ms", last_panels: 2 }) == """
     Not shown: heartbeat 1188 changes from 0 to 593005; db 3 changes from 0 to
     433900
 

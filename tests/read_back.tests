@@ -6,6 +6,7 @@ import ./support/inputs {
   Choice, Distance, Era, Few, NameSize, Offset, PageWidth, Probe, Record, Small, busy_records,
   events_of, tracks_of,
 }
+import ./support/samples { one_to_one }
 
 test "a picture says what was recorded" (
   records: List<Record>,
@@ -100,6 +101,6 @@ test "a quiet picture's last panels read as they do in the whole, with events ar
   first = each(Value.unknown, Value.on)
   last = each(Value.unknown, Value.on)
   events = [0, 40, 80, 100].filter(_ => each(false, true)).map(time => Event(time, "probe"))
-  options = Options { width: 40, scale: Scale { columns: 1, time: 1 }, events }
+  options = Options { width: 40, scale: one_to_one, events }
   check_last_panels([Track("t0", [(20, first), (60, last)])], options, each(1, 2))
 }

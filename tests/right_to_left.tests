@@ -1,6 +1,7 @@
 // A browser, like some terminals and editors, reverses right-to-left text along with whatever lies
 // between its words. That mustn't reach from one of the caller's texts into the rest of a picture.
 import timelines { Charset, Event, Focus, Options, Track, Value, draw }
+import ./support/inputs { PageWidth }
 
 // Hebrew, Arabic, N'Ko, a Hebrew and an Arabic presentation form, Phoenician, Adlam, and an Arabic
 // digit, which reverses what's around it as a letter does.
@@ -51,7 +52,6 @@ test "a caption doesn't reverse its note, nor a name the counts of what isn't sh
 type WordSize = Int where 1 <= it <= 45
 type WordCount = Int where 1 <= it <= 12
 type Time = Int where 0 <= it <= 9
-type PageWidth = Int where 40 <= it <= 100
 type Pick = Int where 0 <= it <= 7
 data Shape { word_size: WordSize, word_count: WordCount }
 data Record { is_first_track: Bool, at: Time, pick: Pick }

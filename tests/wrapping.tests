@@ -1,6 +1,7 @@
 // A line that ends inside a word says so, or else a reader couldn't tell whether a space was there.
-import timelines { Event, Focus, Options, Scale, Track, draw }
+import timelines { Event, Focus, Options, Track, draw }
 import unicode { display_width }
+import ./support/samples { one_to_one }
 
 fn note_on(caption: Str) -> List<Text> {
   picture = draw([], Options { width: 40, events: [Event(0, caption)] })
@@ -32,7 +33,9 @@ const letters: List<Text> = ["x", "接", "e\u{301}", "\u{1f1eb}\u{1f1f7}", "\u{5
 
 type Pick = Int where 0 <= it <= 4
 type Length = Int where 1 <= it <= 90
-type PageWidth = Int where 40 <= it <= 60
+
+// On a narrow page, most of the texts have to be wrapped.
+type NarrowWidth = Int where 40 <= it <= 60
 
 // One letter this many times, and then perhaps a space.
 data Stretch { pick: Pick, length: Length, has_space: Bool }
@@ -52,14 +55,14 @@ fn unwrapped(picture: Str) -> Text { visible(picture.replace("\\\n", "")).replac
 
 test "every wrapped text can be read back with its spaces" (
   stretches: List<Stretch>,
-  width: PageWidth,
+  width: NarrowWidth,
 ) {
   text = "{text_of(stretches)}{"z".repeat(each(1, 60))}"
   track = Track(text, [(0, :on), (5, :state(text)), (5, :off), (6, :state(text))])
   options = Options {
     width,
     unit: text,
-    scale: Scale { columns: 1, time: 1 },
+    scale: one_to_one,
     events: [Event(5, text)],
     focus: Focus { before: 1, after: 1 },
   }
