@@ -1,3 +1,4 @@
+import ../tests/support/joiners { joiner, short_runs }
 import ./direction { left_to_right_mark }
 import ./text { printable }
 
@@ -41,30 +42,8 @@ test "wrapped text fits, and loses only spaces" (text: Text, width: Narrow) {
   check_wrap(printable(text), width)
 }
 
-// Characters that join with their neighbors into one letter, whose width may not be their sum.
-const joiners: List<Text> = [
-  "\u{200d}",
-  "\u{fe0f}",
-  "\u{20e3}",
-  "\u{301}",
-  "\u{600}",
-  "\u{903}",
-  "\u{1100}",
-  "\u{1f3fd}",
-  "\u{1f1e9}",
-  "\u{1f468}",
-  "\u{2764}",
-  "1",
-  " ",
-]
-
 test "every short run of joining characters is wrapped to fit, and loses only spaces" {
-  var texts: List<Text> = [""]
-  for _ in 0..4 {
-    texts = texts.flat_map(text => joiners.map(joiner => text + joiner))
-  }
-
-  for text in texts {
+  for text in short_runs() {
     for width in 3..=5 { check_wrap(text, width) }
   }
 }
@@ -73,6 +52,6 @@ test "long runs of joining characters are wrapped to fit, and lose only spaces" 
   runs: List<(u8, Narrow)>,
   width: Narrow,
 ) {
-  parts = runs.map(((pick, count)) => joiners[Int(pick) % joiners.size].repeat(count - 2))
+  parts = runs.map(((pick, count)) => joiner(pick).repeat(count - 2))
   check_wrap(parts.join(""), width)
 }

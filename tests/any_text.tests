@@ -2,6 +2,7 @@
 import timelines { Options, Track, draw }
 import unicode
 import ./support/inputs { PageWidth, Small }
+import ./support/joiners { joiner }
 
 test "any text, times and options give clean lines that fit" (
   tracks: List<Track>,
@@ -21,30 +22,11 @@ test "any text, times and options give clean lines that fit" (
   }
 }
 
-// Characters whose width depends on their neighbors.
-const joiners: List<Text> = [
-  "\u{200d}",
-  "\u{fe0f}",
-  "\u{fe0e}",
-  "\u{20e3}",
-  "\u{301}",
-  "\u{600}",
-  "\u{903}",
-  "\u{1100}",
-  "\u{1161}",
-  "\u{1f3fd}",
-  "\u{1f1e9}",
-  "\u{1f468}",
-  "\u{2764}",
-  "1",
-  " ",
-]
-
 test "text that joins with its neighbors still fits, and stays in line" (
   picks: List<u8>,
   copies: Small,
 ) {
-  odd = picks.map(pick => joiners[Int(pick) % joiners.size]).join("").repeat(copies)
+  odd = picks.map(pick => joiner(pick)).join("").repeat(copies)
   tracks = [Track(odd, [(0, :state(odd)), (1, :state("end"))])]
   lines = draw(tracks, Options { width: 40, unit: odd }).lines().map(line => copy line)
   expect lines.all(line => unicode.display_width(line) <= 40)

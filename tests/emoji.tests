@@ -2,6 +2,7 @@
 // from flags.
 import timelines { Event, Options, Track, Value, draw }
 import unicode
+import ./support/joiners { joiner, short_runs }
 import ./support/samples { one_to_one }
 
 test "signs that ask to be drawn as emoji don't push a change out of its column" {
@@ -67,25 +68,6 @@ test "a label can be shortened inside an escape, and its note gives it whole" {
     """
 }
 
-// What emoji are made of, and other characters that join with their neighbors.
-const parts: List<Text> = [
-  "\u{200d}",
-  "\u{fe0f}",
-  "\u{fe0e}",
-  "\u{20e3}",
-  "\u{301}",
-  "\u{600}",
-  "\u{903}",
-  "\u{e0067}",
-  "\u{1f3fb}",
-  "\u{1f3ff}",
-  "\u{1f1e9}",
-  "\u{1f468}",
-  "\u{2764}",
-  "1",
-  " ",
-]
-
 // One terminal measures each letter whole, and another adds up its characters. If they agree on
 // every letter, they agree on the column of everything.
 fn check_lines_up(picture: Str) {
@@ -98,7 +80,7 @@ test "a picture lines up the same whether or not a terminal joins emoji" (
   picks: List<u8>,
   copies: u8,
 ) {
-  text = picks.map(pick => parts[Int(pick) % parts.size]).join("").repeat(Int(copies) % 20 + 1)
+  text = picks.map(pick => joiner(pick)).join("").repeat(Int(copies) % 20 + 1)
   check_lines_up(picture_with(text, 40))
 }
 
@@ -108,12 +90,7 @@ fn caption_of(text: Str) -> Text {
 }
 
 test "every short run of joining characters lines up, whether or not a terminal joins them" {
-  var texts: List<Text> = [""]
-  for _ in 0..4 {
-    texts = texts.flat_map(text => parts.map(part => text + part))
-  }
-
-  for text in texts { check_lines_up(caption_of(text)) }
+  for text in short_runs() { check_lines_up(caption_of(text)) }
 }
 
 test "every emoji lines up, with whatever can be joined to it" {
