@@ -1,6 +1,7 @@
 // Checks that choosing a scale for a million irregular times takes about as long as for even ones.
 import random
-import timelines { Options, Scale, Track }
+import timelines { Options, Track }
+import ../tests/support/legend { read_scale }
 
 // Irregular times may take this many times as long.
 const tolerance = 3
@@ -38,20 +39,10 @@ fn is_prompt(shape: Str, tracks: [Track], even: Duration) -> Bool {
 // The picture is the same each time, and with the scale that its legend names, whatever is kept.
 fn has_one_scale(tracks: [Track]) -> Bool {
   picture = timelines.draw(tracks, last_two)
-  scale = scale_of(picture)
+  scale = read_scale(picture)
   picture == timelines.draw(tracks, last_two)
     and picture == timelines.draw(tracks, Options { ..last_two, scale })
-    and scale == scale_of(timelines.draw(tracks, Options { last_panels: 500 }))
-}
-
-// Reads "3 columns = 10" from the legend.
-fn scale_of(picture: Str) -> Scale {
-  legend = picture.split_text("\n\n").last() else panic("no legend")
-  words = legend.cut(',').0.words().list()
-  Scale {
-    columns: words[0].to_int() else panic("no columns"),
-    time: words[3].to_int() else panic("no time"),
-  }
+    and scale == read_scale(timelines.draw(tracks, Options { last_panels: 500 }))
 }
 
 fn main() -> u8 {

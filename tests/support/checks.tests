@@ -2,13 +2,13 @@
 // package's but `draw`.
 import timelines { Event, Options, Scale, Track, draw }
 import unicode
+import ./legend { read_scale }
 import ./model {
   all_times, change_times, events_at, expected_kept, expected_windows, listed, mark_at, room_for,
   strokes_of, values_at,
 }
 import ./reader {
-  Panel, is_edge, panel_text, read_panel, read_scale, split_legend, split_not_shown, squeezed,
-  text_of,
+  Panel, is_edge, panel_text, read_panel, split_legend, split_not_shown, squeezed, text_of,
 }
 
 // The whole picture has each track, event, note, count and legend entry that it should, and no
@@ -47,7 +47,7 @@ pub fn check_picture(tracks: [Track], options: Options) {
 
   // A picture of single moments has no scale.
   has_scale = windows.any(times => times.size > 1)
-  scale: Scale? = if has_scale { options.scale else read_scale(legend) } else { none }
+  scale: Scale? = if has_scale { options.scale else read_scale(picture) } else { none }
   for times in windows {
     own = panels.filter(panel => times.has(panel.times[0]))
     expect own.flat_map(panel => copy panel.times) == times
@@ -65,7 +65,7 @@ pub fn check_picture(tracks: [Track], options: Options) {
 pub fn check_last_panels(tracks: [Track], options: Options, limit: Int) {
   whole = draw(tracks, options)
   picture = draw(tracks, Options { ..options, last_panels: limit })
-  (whole_drawn, whole_legend) = split_legend(whole)
+  (whole_drawn, _) = split_legend(whole)
   texts = "\n{whole_drawn}".split_text("\ntime ").list()[1..].map(text => panel_text(text))
   if texts.size <= limit {
     expect picture == whole
@@ -90,7 +90,7 @@ pub fn check_last_panels(tracks: [Track], options: Options, limit: Int) {
   }
 
   has_scale = kept.any(p => panels[p].stretch(0) != "┬")
-  scale: Scale? = if has_scale { read_scale(whole_legend) } else { none }
+  scale: Scale? = if has_scale { read_scale(whole) } else { none }
   check_legend(legend, drawn, scale, options.origin)
 }
 

@@ -1,5 +1,5 @@
 // Reads a picture's text as a person would.
-import timelines { Options, Scale }
+import timelines { Options }
 import unicode
 
 // Returns the panels' text and the legend's. Of the lines that follow a blank one, only the legend
@@ -43,15 +43,6 @@ pub fn Panel.space(self) -> Int { @rows[0].size - @ticks[0] }
 // The ruler from a panel's nth tick up to the next.
 pub fn Panel.stretch(self, n: Int) -> Text {
   text_of(@rows[1][@ticks[n]..@ticks.get(n + 1) else @rows[1].size]).trim_end()
-}
-
-// Reads "3 columns = 10" from the legend.
-pub fn read_scale(legend: Str) -> Scale {
-  words = legend.replace(",", " ").words().list()
-  Scale {
-    columns: words[0].to_int() else panic("no columns"),
-    time: words[3].to_int() else panic("no time"),
-  }
 }
 
 // A line with one character for each column. The second half of a wide character is a NUL.
