@@ -1,6 +1,7 @@
 // Draws traces of many shapes, and checks that none takes much longer than a plain one with as many
 // records. Work that grows faster than the input shows up here, on a fast machine or a slow one.
 import timelines { Event, Focus, Options, Track, Value }
+import ../tests/support/timing { against_limit, passes_in_three_tries, time_to_draw }
 
 const record_count = 50_000
 
@@ -29,20 +30,10 @@ fn alternating(first: Value, second: Value, timing: Timing) -> Track {
   track
 }
 
-fn time_to_draw(tracks: [Track], options: Options) -> Duration {
-  start = Clock.monotonic()
-  if timelines.draw(tracks, options).is_empty() { panic("nothing was drawn") }
-  Clock.monotonic() - start
-}
-
-// The machine may be busy for a moment, so a shape is only called slow after three tries.
 fn is_prompt(shape: Str, tracks: [Track], options: Options, limit: Duration) -> Bool {
-  for _ in 0..3 {
-    if time_to_draw(tracks, options) <= limit { return true }
-  }
-
-  Console.print("too slow: {shape}")
-  false
+  passes = passes_in_three_tries(() => against_limit(time_to_draw(tracks, options), limit))
+  if not passes { Console.print("too slow: {shape}") }
+  passes
 }
 
 fn main() -> u8 {

@@ -2,6 +2,7 @@
 import random
 import timelines { Options, Track }
 import ../tests/support/legend { read_scale }
+import ../tests/support/timing { against_limit, passes_in_three_tries, time_to_draw }
 
 // Irregular times may take this many times as long.
 const tolerance = 3
@@ -19,21 +20,12 @@ fn tracks_with(gap: fn(Int) -> Int) -> List<Track> {
   tracks
 }
 
-fn time_to_draw(tracks: [Track]) -> Duration {
-  start = Clock.monotonic()
-  if timelines.draw(tracks, last_two).is_empty() { panic("nothing was drawn") }
-  Clock.monotonic() - start
-}
-
-// The machine may be busy for a moment, so a shape is only called slow after three tries.
 fn is_prompt(shape: Str, tracks: [Track], even: Duration) -> Bool {
-  for _ in 0..3 {
-    time = time_to_draw(tracks)
+  passes_in_three_tries(() => {
+    time = time_to_draw(tracks, last_two)
     Console.print("{shape}: {time}, against {even}")
-    if time <= even * tolerance { return true }
-  }
-
-  false
+    against_limit(time, even * tolerance)
+  })
 }
 
 // The picture is the same each time, and with the scale that its legend names, whatever is kept.
@@ -46,7 +38,7 @@ fn has_one_scale(tracks: [Track]) -> Bool {
 }
 
 fn main() -> u8 {
-  even = time_to_draw(tracks_with(_ => 10))
+  even = time_to_draw(tracks_with(_ => 10), last_two)
   cycling = tracks_with(n => 10.pow(n % 11))
   var rng = random.new(1)
   results = [

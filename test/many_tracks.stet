@@ -3,6 +3,7 @@
 import random
 import timelines { Options, Scale, Track }
 import unix { Process }
+import ../tests/support/timing { against_limit, passes_in_three_tries }
 
 // Many tracks may take this many times as much of each.
 const tolerance = 3
@@ -47,16 +48,13 @@ fn usage_of(tracks: [Track]) -> Usage {
   Usage { time: after.time - before.time, memory: after.memory }
 }
 
-// The machine may be busy for a moment, so a shape is only called slow after three tries.
 fn is_cheap(shape: Str, tracks: [Track], eight: Usage) -> Bool {
-  for _ in 0..3 {
+  passes_in_three_tries(() => {
     many = usage_of(tracks)
     Console.print("{shape}: {many}, against {eight}")
-    if many.memory > eight.memory * tolerance { return false }
-    if many.time <= eight.time * tolerance { return true }
-  }
-
-  false
+    if many.memory > eight.memory * tolerance { return :wrong }
+    against_limit(many.time, eight.time * tolerance)
+  })
 }
 
 // A million changes on 100 tracks, at a column for each unit of time.
