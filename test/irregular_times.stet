@@ -31,7 +31,7 @@ fn is_prompt(shape: Str, tracks: [Track], even: Duration) -> Bool {
 // The picture is the same each time, and with the scale that its legend names, whatever is kept.
 fn has_one_scale(tracks: [Track]) -> Bool {
   picture = timelines.draw(tracks, last_two)
-  scale = read_scale(picture)
+  scale = read_scale(picture) else return false
   picture == timelines.draw(tracks, last_two)
     and picture == timelines.draw(tracks, Options { ..last_two, scale })
     and scale == read_scale(timelines.draw(tracks, Options { last_panels: 500 }))

@@ -47,7 +47,12 @@ pub fn check_picture(tracks: [Track], options: Options) {
 
   // A picture of single moments has no scale.
   has_scale = windows.any(times => times.size > 1)
-  scale: Scale? = if has_scale { options.scale else read_scale(picture) } else { none }
+  scale: Scale? = if has_scale {
+    options.scale else read_scale(picture) else panic("no scale")
+  } else {
+    none
+  }
+
   for times in windows {
     own = panels.filter(panel => times.has(panel.times[0]))
     expect own.flat_map(panel => copy panel.times) == times
@@ -90,7 +95,7 @@ pub fn check_last_panels(tracks: [Track], options: Options, limit: Int) {
   }
 
   has_scale = kept.any(p => panels[p].stretch(0) != "┬")
-  scale: Scale? = if has_scale { read_scale(whole) } else { none }
+  scale: Scale? = if has_scale { read_scale(whole) else panic("no scale") } else { none }
   check_legend(legend, drawn, scale, options.origin)
 }
 
